@@ -1,0 +1,75 @@
+// Phone numbers, ranges of them, and sets of ranges.
+
+// E.164 allows this many digits, counting the country code.
+pub const max_digits = 15
+
+// A phone number's international digits, so that +999 20 555 0100 is 999205550100. No country code
+// begins with 0, so no digit is lost, and numbers of different lengths are never equal.
+pub type Number = Int where 1 <= it <= 999_999_999_999_999
+
+// The numbers from `first` to `last`, including both.
+pub data Range { first: Number, last: Number } where first <= last
+
+pub fn Range.size(self) -> Int { @last - @first + 1 }
+
+pub spec fn Range.has(self, number: Int) -> Bool { @first <= number <= @last }
+
+pub spec fn any_has(ranges: [Range], number: Int) -> Bool {
+  any range in ranges { range.has(number) }
+}
+
+// The ranges are in order, with at least one number between any two.
+pub spec fn are_apart(ranges: [Range]) -> Bool {
+  every j in 0..ranges.size {
+    every i in 0..j { ranges[i].last + 1 < ranges[j].first }
+  }
+}
+
+// A set of numbers, kept as the fewest ranges.
+pub type NumberSet { pub readonly ranges: List<Range> }
+  claim are_apart(@ranges)
+
+pub spec fn NumberSet.has(self, number: Int) -> Bool { any_has(@ranges, number) }
+
+// Joins the ranges that overlap or touch. They may come in any order.
+pub fn NumberSet.of(ranges: [Range]) -> NumberSet {
+  claim every number: Int { result.has(number) == any_has(ranges, number) }
+
+  var sorted = copy ranges
+  sorted.sort_by_int(range => range.first)
+
+  var joined = List<Range>()
+  for at, range in sorted {
+    invariant are_apart(joined)
+    invariant every number: Int { any_has(joined, number) == any_has(sorted[..at], number) }
+    invariant every done in joined {
+      every later in sorted[at..] { done.first <= later.first }
+    }
+
+    if joined.last() is some(previous) and range.first <= previous.last + 1 {
+      joined[joined.size - 1] = Range {
+        first: previous.first,
+        last: max(previous.last, range.last),
+      }
+    } else {
+      joined.push(range)
+    }
+  }
+
+  NumberSet { ranges: joined }
+}
+
+// Returns the lowest number of `range` that isn't in the set.
+pub fn NumberSet.first_missing(self, range: Range) -> Number? {
+  claim if result is some(number) { range.has(number) and not @has(number) }
+  claim if result is none {
+    every number: Int {
+      if range.has(number) { @has(number) }
+    }
+  }
+
+  at = @ranges.partition_point(held => held.last < range.first)
+  held = @ranges.get(at) else return range.first
+  if range.first < held.first { return range.first }
+  if held.last < range.last { held.last + 1 } else { none }
+}

@@ -1,5 +1,7 @@
 // Covers a set of numbers with the fewest digit prefixes.
 
+part proofs/fewest
+
 import ./numbers { Number, NumberSet, Range }
 
 // How many digits follow a prefix, which has at least one of a number's 15.
@@ -52,9 +54,15 @@ pub spec fn are_ascending(blocks: [Block]) -> Bool {
   }
 }
 
+pub spec fn covers_exactly(blocks: [Block], set: NumberSet) -> Bool {
+  every number: Int { covers(blocks, number) == set.has(number) }
+}
+
 pub fn cover(set: NumberSet) -> List<Block> {
-  claim every number: Int { covers(result, number) == set.has(number) }
-  claim are_ascending(result)
+  claim covers_exactly(result, set) and are_ascending(result)
+  claim every others: List<Block> {
+    if covers_exactly(others, set) { result.size <= others.size }
+  }
 
   var blocks = List<Block>()
   for at, range in set.ranges {
@@ -67,7 +75,20 @@ pub fn cover(set: NumberSet) -> List<Block> {
       every later in set.ranges[at..] { block.last() < later.first }
     }
 
-    blocks.append(cover_range(range))
+    invariant every block in blocks { is_forced_in(set, block.first()) }
+
+    more = cover_range(range)
+    prove every block in more { is_forced_in(set, block.first()) } by {
+      forced_in_set(set, at, block.first())
+    }
+
+    blocks.append(more)
+  }
+
+  prove every others: List<Block> {
+    if covers_exactly(others, set) { blocks.size <= others.size }
+  } by {
+    forced_blocks_are_fewest(set, blocks, others)
   }
 
   blocks
@@ -77,6 +98,7 @@ fn cover_range(range: Range) -> List<Block> {
   claim every number: Int { covers(result, number) == range.has(number) }
   claim every block in result { range.first <= block.first() <= block.last() <= range.last }
   claim are_ascending(result)
+  claim every block in result { is_forced(range, block.first()) }
 
   var blocks = List<Block>(), next: Int = range.first
   while next <= range.last {
@@ -84,9 +106,11 @@ fn cover_range(range: Range) -> List<Block> {
     invariant every number: Int { covers(blocks, number) == (range.first <= number < next) }
     invariant every block in blocks { range.first <= block.first() <= block.last() < next }
     invariant are_ascending(blocks)
+    invariant is_forced(range, next) and every block in blocks { is_forced(range, block.first()) }
     decreases range.last + 1 - next
 
     block = largest_block(Range { first: next, last: range.last })
+    proof next_start_is_forced(range, block)
     blocks.push(block)
     next += block_size(block.free_digits)
   }
@@ -97,6 +121,7 @@ fn cover_range(range: Range) -> List<Block> {
 // Returns the largest block that begins where `range` does and stays inside it.
 fn largest_block(range: Range) -> Block {
   claim result.first() == range.first and result.last() <= range.last
+  claim is_largest(result, range.last)
 
   var free_digits: FreeDigits = 0
   while free_digits < 14 and fits(range, free_digits + 1) {

@@ -1,0 +1,191 @@
+// A country's numbering plan: how its numbers are dialed, which exist, and what each is for.
+
+import ./numbers { Number, NumberSet, Range, max_digits }
+
+pub table Service | title: Str {
+  geographic      | "geographic"
+  mobile          | "mobile"
+  nomadic         | "nomadic"
+  toll_free       | "toll-free"
+  shared_cost     | "shared-cost"
+  premium_rate    | "premium-rate"
+  special         | "special"
+}
+
+// The digits that are dialed in front of a national number.
+pub data Dialing {
+  // One to three digits, such as "999".
+  country_code: Text,
+  // Dialed within the country, such as "0". It's empty if the country has none.
+  trunk_prefix: Text,
+  // Dialed in place of a +, such as "00". It's empty if only a + will do.
+  international_prefix: Text,
+}
+
+// One row of a plan.
+pub data Series {
+  // The digits that begin these national numbers, and then an x for each other digit, as in
+  // "20 xxx xxxx". The spaces only say how to print one.
+  pattern: Text,
+  service: Service,
+}
+
+// What's wrong with a plan. A number in a case is the index of the series at fault.
+pub type BadPlan =
+  | bad_country_code
+  | bad_trunk_prefix
+  | bad_international_prefix
+  | bad_pattern(Size)
+  // It has more than 15 digits, counting the country code.
+  | too_long(Size)
+  // It begins with the digits of another series, so a number's length or service would be unclear.
+  | inside_another(Size)
+  // Dialed with the trunk prefix, some of its numbers would be taken for international ones.
+  | looks_international(Size)
+
+// A series that has been read. Its `prefix` and `length` count the country code.
+pub data Allocation { series: Series, prefix: Text, length: Size, range: Range }
+
+// A numbering plan that has been checked. It never changes, so threads may share one.
+pub type Plan {
+  pub readonly dialing: Dialing,
+  allocations: List<Allocation>,
+  index_by_prefix: Map<Text, Size>,
+  // Each service's numbers, joined, so that a range of any size is checked by one search.
+  by_service: List<NumberSet>,
+}
+  claim @by_service.size == Service.all.size
+  claim every service: Service {
+    every number: Int {
+      @by_service[Int(service)].has(number) == offers(@allocations, service, number)
+    }
+  }
+  claim every _, index in @index_by_prefix { index < @allocations.size }
+
+spec fn offers(allocations: [Allocation], service: Service, number: Int) -> Bool {
+  any allocation in allocations {
+    allocation.series.service == service and allocation.range.has(number)
+  }
+}
+
+// Some series of this service has the number.
+pub spec fn Plan.offers(self, service: Service, number: Int) -> Bool {
+  offers(@allocations, service, number)
+}
+
+// Checks a plan, and keeps a copy of it. The series may come in any order.
+export fn Plan.new(dialing: Dialing, series: [Series]) -> Plan fails BadPlan {
+  check_dialing(dialing)
+
+  var allocations = List<Allocation>(), index_by_prefix = Map<Text, Size>()
+  for index, row in series {
+    allocation = allocate(dialing, row, index)
+    if index_by_prefix.has(allocation.prefix) { fail :inside_another(index) }
+    index_by_prefix[allocation.prefix] = index
+    allocations.push(allocation)
+  }
+
+  for index, allocation in allocations {
+    if find_index(index_by_prefix, allocation.prefix) != index { fail :inside_another(index) }
+  }
+
+  by_service = Service.all.map(service => numbers_of(allocations, service))
+  Plan { dialing, allocations, index_by_prefix, by_service }
+}
+
+pub fn is_digits(text: [u8]) -> Bool { text.all(byte => byte.is_digit()) }
+
+fn check_dialing(dialing: Dialing) fails BadPlan {
+  code = dialing.country_code
+  if not (1 <= code.size <= 3 and is_digits(code)) or code.starts_with("0") {
+    fail :bad_country_code
+  }
+
+  if not is_digits(dialing.trunk_prefix) { fail :bad_trunk_prefix }
+  if not is_digits(dialing.international_prefix) { fail :bad_international_prefix }
+}
+
+fn allocate(dialing: Dialing, series: Series, index: Size) -> Allocation fails BadPlan {
+  places = series.pattern.replace(" ", "")
+  leading = places[..places.find_or_end('x')]
+  if places.is_empty()
+      or not is_digits(leading)
+      or places.count("x") != places.size - leading.size {
+    fail :bad_pattern(index)
+  }
+
+  whole = dialing.country_code + places
+  if whole.size > max_digits { fail :too_long(index) }
+  if may_look_international(dialing, leading) { fail :looks_international(index) }
+
+  first = number_of(whole.replace("x", "0"))
+  last = number_of(whole.replace("x", "9"))
+  if last < first { panic("nines are larger than zeros") }
+  Allocation {
+    series,
+    prefix: dialing.country_code + leading,
+    length: whole.size,
+    range: Range { first, last },
+  }
+}
+
+fn may_look_international(dialing: Dialing, leading: Str) -> Bool {
+  exit = dialing.international_prefix
+  dialed = dialing.trunk_prefix + leading
+  not exit.is_empty() and (dialed.starts_with(exit) or exit.starts_with(dialed))
+}
+
+// The caller has checked that these are a country code and more digits, at most 15 in all.
+pub fn number_of(digits: Str) -> Number {
+  value = digits.parse_digits(10) else panic("a number has only digits")
+  Number.of(value) else panic("a number has at most 15 digits")
+}
+
+fn numbers_of(allocations: [Allocation], service: Service) -> NumberSet {
+  claim every number: Int { result.has(number) == offers(allocations, service, number) }
+
+  matching = allocations.filter(allocation => allocation.series.service == service)
+  NumberSet.of(matching.map(allocation => allocation.range))
+}
+
+// Looks up the shortest prefix of `digits` that the index has.
+fn find_index(index_by_prefix: Map<Text, Size>, digits: Str) -> Size? {
+  for size in 1..=min(digits.size, max_digits) {
+    if index_by_prefix.get(digits.first_bytes(size)) is some(index) { return index }
+  }
+
+  none
+}
+
+// Returns the series that these international digits begin in, however many of them there are.
+pub fn Plan.allocation_of(self, digits: Str) -> read Allocation? {
+  @allocations[try find_index(@index_by_prefix, digits)]
+}
+
+// Returns the lowest number of `range` that isn't one of the service's.
+pub fn Plan.first_outside(self, service: Service, range: Range) -> Number? {
+  claim if result is some(number) { range.has(number) and not @offers(service, number) }
+  claim if result is none {
+    every number: Int {
+      if range.has(number) { @offers(service, number) }
+    }
+  }
+
+  @by_service[Int(service)].first_missing(range)
+}
+
+// Writes a number as "+999 20 555 0100". One that isn't in the plan is written without spaces.
+export fn Plan.format(self, number: Number) -> Text {
+  digits = "{number}"
+  allocation = @allocation_of(digits) else return "+{digits}"
+  if digits.size != allocation.length { return "+{digits}" }
+
+  var text = "+{@dialing.country_code}", rest = digits.trim_prefix(@dialing.country_code)
+  for group in allocation.series.pattern.words() {
+    written = rest.first_bytes(group.size)
+    text.add(" {written}")
+    rest = rest.trim_prefix(written)
+  }
+
+  text
+}

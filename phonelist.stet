@@ -3,4 +3,4 @@
 // A panic would end the daemon's call, so no index or sum may fail on any input.
 must only panic explicitly
 
-import ./src/plans
+import ./src/entries

@@ -25,7 +25,8 @@ pub data Dialing {
 // One row of a plan.
 pub data Series {
   // The digits that begin these national numbers, and then an x for each other digit, as in
-  // "20 xxx xxxx". The spaces only say how to print one.
+  // "20 xxx xxxx". The spaces say how to print one. If there are any, the first group is the
+  // area or network code, and a range's shorthand end can't change it.
   pattern: Text,
   service: Service,
 }
@@ -43,8 +44,8 @@ pub type BadPlan =
   // Dialed with the trunk prefix, some of its numbers would be taken for international ones.
   | looks_international(Size)
 
-// A series that has been read. Its `prefix` and `length` count the country code.
-pub data Allocation { series: Series, prefix: Text, length: Size, range: Range }
+// A series that has been read. Its `prefix` begins with the country code.
+pub data Allocation { series: Series, prefix: Text, national_length: Size, range: Range }
 
 // A numbering plan that has been checked. It never changes, so threads may share one.
 pub type Plan {
@@ -124,9 +125,15 @@ fn allocate(dialing: Dialing, series: Series, index: Size) -> Allocation fails B
   Allocation {
     series,
     prefix: dialing.country_code + leading,
-    length: whole.size,
+    national_length: places.size,
     range: Range { first, last },
   }
+}
+
+// How many digits follow the area code, or if the pattern shows none, how many are free.
+pub fn Series.subscriber_digits(self) -> Int {
+  (_, rest) = @pattern.trim().cut(' ')
+  if rest is some(groups) { groups.size - groups.count(" ") } else { @pattern.count("x") }
 }
 
 fn may_look_international(dialing: Dialing, leading: Str) -> Bool {
@@ -178,7 +185,7 @@ pub fn Plan.first_outside(self, service: Service, range: Range) -> Number? {
 export fn Plan.format(self, number: Number) -> Text {
   digits = "{number}"
   allocation = @allocation_of(digits) else return "+{digits}"
-  if digits.size != allocation.length { return "+{digits}" }
+  if not allocation.range.first <= number <= allocation.range.last { return "+{digits}" }
 
   var text = "+{@dialing.country_code}", rest = digits.trim_prefix(@dialing.country_code)
   for group in allocation.series.pattern.words() {

@@ -18,7 +18,9 @@ pub fn sample_plan() -> Plan {
     series("7x xxx xxxx", :mobile),
     series("800 xxx xxx", :toll_free),
     series("900 xxx xxx", :premium_rate),
-  ])
+  ]) catch _ {
+    panic("the sample plan is valid")
+  }
 }
 
 fn problem_with(patterns: [Str]) -> BadPlan? {

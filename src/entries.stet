@@ -1,0 +1,136 @@
+// Works out which of a plan's numbers one entry of a request stands for.
+
+import ./blocks { FreeDigits, block_size }
+import ./numbers { Number, Range }
+import ./plans { Plan, Service }
+import ./syntax { Written }
+
+// What the registry knows about one transfer, apart from its text.
+pub data Terms {
+  // The customer's area code without the trunk prefix, such as "20", which goes in front of local
+  // numbers. If it's empty, those are refused.
+  area_code: Text,
+  // The services that this transfer may include.
+  services: List<Service>,
+}
+
+pub data WrongLength { found: Size, expected: Size }
+
+// Why an entry was refused.
+pub type Reason =
+  | unreadable
+  | extension_on_range
+  | other_country
+  | needs_area_code
+  | not_in_plan
+  // The lengths count neither the country code nor the trunk prefix.
+  | wrong_length(WrongLength)
+  | ends_below_start
+  | service_not_allowed(Service)
+  // The range includes this number, which is of another service than its start, or not in the plan.
+  | leaves_service(Number)
+
+// What an entry asks for. `extension` is empty if it has none.
+pub data Listing { range: Range, service: Service, extension: Text }
+
+// Every number of the range is in the plan, under a service that the transfer may include.
+pub spec fn is_transferable(plan: Plan, terms: Terms, service: Service, range: Range) -> Bool {
+  terms.services.has(service) and every number: Int {
+    if range.has(number) { plan.offers(service, number) }
+  }
+}
+
+pub fn read_entry(plan: Plan, terms: Terms, entry: [u8]) -> Listing fails Reason {
+  claim if succeeds { is_transferable(plan, terms, result.service, result.range) }
+
+  // The numbers are those of the text in front of the extension, whatever the extension is.
+  claim if succeeds {
+    read_range(plan, terms, syntax.before_extension(entry)) returns (range, _)
+      and range == result.range
+  }
+
+  numbers = syntax.before_extension(entry)
+  var extension = ""
+  if numbers.size < entry.size {
+    extension = syntax.read_extension(entry[numbers.size..]) else fail :unreadable
+  }
+
+  (range, service) = read_range(plan, terms, numbers)
+  if not extension.is_empty() and range.size() > 1 { fail :extension_on_range }
+  if not terms.services.has(service) { fail :service_not_allowed(service) }
+  if plan.first_outside(service, range) is some(number) { fail :leaves_service(number) }
+  Listing { range, service, extension }
+}
+
+// Returns a range, and the service of its first number.
+fn read_range(plan: Plan, terms: Terms, text: [u8]) -> (Range, Service) fails Reason {
+  span = syntax.read_span(text) else fail :unreadable
+  (first, series) = read_number(plan, terms, span.start)
+  end = span.end else return (Range { first, last: first }, series.service)
+
+  if not end.has_plus and end.digits.size <= series.subscriber_digits() {
+    count = FreeDigits.of(end.digits.size) else panic("a pattern has at most 14 digits")
+    ending = end.digits.parse_digits(10) else panic("an end has only digits")
+    if ending >= block_size(count) { panic("an end is below 10 to the power of its size") }
+    return (expand_shorthand(first, ending, count), series.service)
+  }
+
+  (last, _) = read_number(plan, terms, end)
+  if last < first { fail :ends_below_start }
+  (Range { first, last }, series.service)
+}
+
+// Returns the range that ends where the last `count` digits of `first` are replaced by `ending`.
+fn expand_shorthand(first: Number, ending: Int, count: FreeDigits) -> Range fails Reason {
+  require 0 <= ending < block_size(count)
+
+  spec unit = block_size(count)
+  claim if ending < first % unit { fails :ends_below_start } else { succeeds }
+  claim if succeeds { result.first == first and result.last % unit == ending }
+
+  // It never rolls over, so the digits that weren't written again are the same throughout.
+  claim if succeeds {
+    every number: Int {
+      if result.has(number) { number / unit == first / unit }
+    }
+  }
+
+  replaced = first % block_size(count)
+  if ending < replaced { fail :ends_below_start }
+  Range { first, last: first - replaced + ending }
+}
+
+fn read_number(plan: Plan, terms: Terms, written: Written) -> (Number, plans.Series) fails Reason {
+  national = national_digits(plan, terms, written)
+  code = plan.dialing.country_code
+  digits = code + national
+  allocation = plan.allocation_of(digits) else fail :not_in_plan
+  if national.size != allocation.national_length {
+    fail :wrong_length(WrongLength { found: national.size, expected: allocation.national_length })
+  }
+
+  (plans.number_of(digits), allocation.series)
+}
+
+// Returns a number's digits from its area code on, in whichever form it was written.
+fn national_digits(plan: Plan, terms: Terms, written: Written) -> Text fails Reason {
+  dialing = plan.dialing
+  if written.has_plus { return without_country_code(plan, written.digits) }
+  if not dialing.international_prefix.is_empty()
+      and written.digits.strip_prefix(dialing.international_prefix) is some(rest) {
+    return without_country_code(plan, rest)
+  }
+
+  // Where there's no trunk prefix, this takes every number as a national one.
+  if written.digits.strip_prefix(dialing.trunk_prefix) is some(rest) { return rest }
+  if terms.area_code.is_empty() { fail :needs_area_code }
+  terms.area_code + written.digits
+}
+
+fn without_country_code(plan: Plan, digits: Str) -> Text fails Reason {
+  national = digits.strip_prefix(plan.dialing.country_code) else fail :other_country
+  if plan.allocation_of(digits) is not none { return national }
+
+  // People often leave the trunk prefix in, as in +999 (0)20 555 0100.
+  national.trim_prefix(plan.dialing.trunk_prefix)
+}

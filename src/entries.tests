@@ -1,0 +1,101 @@
+import ./plans { dialing, sample_plan, series }
+
+pub fn sample_terms() -> Terms {
+  Terms { area_code: "20", services: [:geographic, :nomadic, :mobile, :toll_free] }
+}
+
+fn ends_of(entry: Str) -> (Int, Int) {
+  range = read_entry(sample_plan(), sample_terms(), entry).range
+  (range.first, range.last)
+}
+
+fn refusal_of(entry: Str) -> Reason? {
+  _ = ends_of(entry) catch reason { return reason }
+  none
+}
+
+fn wrong_length(found: Size, expected: Size) -> Reason {
+  :wrong_length(WrongLength { found, expected })
+}
+
+test "every form of a number is the same number" {
+  entry =
+    each("555 0100", "(020) 555 0100", "+999205550100", "00 999 20 555 0100", "+999 (0)20 555 0100")
+  expect ends_of(entry) == (999_20_555_0100, 999_20_555_0100)
+}
+
+test ends_of {
+  "020 555 0100-49"           => (999_20_555_0100, 999_20_555_0149)
+  "020 555 0100-9"            => (999_20_555_0100, 999_20_555_0109)
+  "020 555 0100-00"           => (999_20_555_0100, 999_20_555_0100)
+  "020 555 0195-205"          => (999_20_555_0195, 999_20_555_0205)
+  "020 555 0000-0099"         => (999_20_555_0000, 999_20_555_0099)
+  "555 0100 to 556 0000"      => (999_20_555_0100, 999_20_556_0000)
+  "021 555 0100 to 555 0149"  => (999_21_555_0100, 999_21_555_0149)
+  "555 0100 - 021 000 0000"   => (999_20_555_0100, 999_21_000_0000)
+  "0345 0100 - +999 345 0101" => (999_345_0100, 999_345_0101)
+}
+
+test refusal_of {
+  "020 555 0195-05"                   => :ends_below_start
+  "020 555 0199-0"                    => :ends_below_start
+  "020 555 0100 - 020 555 0099"       => :ends_below_start
+  "020 555 010"                       => wrong_length(8, 9)
+  "020 555 0100 12"                   => wrong_length(11, 9)
+  "020 555 01-49"                     => wrong_length(7, 9)
+  "020 100 0100 - 020 100 01"         => wrong_length(7, 9)
+  "020 555 0100-99999999999999999999" => wrong_length(22, 9)
+  "022 555 0100"                      => :not_in_plan
+  "0"                                 => :not_in_plan
+  "+998 20 555 0100"                  => :other_country
+  "0900 123 456"                      => :service_not_allowed(:premium_rate)
+  "021 999 9999 - 023 000 0000"       => :leaves_service(999_22_000_0000)
+  "023 999 9999 - 024 000 0000"       => :leaves_service(999_24_000_0000)
+  "0345 9999 - 020 000 0000"          => :leaves_service(999_346_0000)
+  "020 555 01xx"                      => :unreadable
+  "020 555 0100 x12-15"               => :unreadable
+  "020 555 0100-49 x12"               => :extension_on_range
+}
+
+type TwoDigits = Int where 0 <= it <= 99
+
+test "a shorthand end replaces the last digits, or is refused" (start: TwoDigits, end: TwoDigits) {
+  entry = "020 555 01{start.zero_pad(2)}-{end.zero_pad(2)}"
+  if end < start {
+    expect refusal_of(entry) == :ends_below_start
+  } else {
+    expect ends_of(entry) == (999_20_555_0100 + start, 999_20_555_0100 + end)
+  }
+}
+
+test "an extension is kept beside its number" (extension: u32) {
+  word = each("x", " X ", " ext. ", "ext", " Extension ", "#")
+  listing = read_entry(sample_plan(), sample_terms(), "555 0100{word}{extension}")
+  expect listing.range == Range { first: 999_20_555_0100, last: 999_20_555_0100 }
+  expect listing.extension == "{extension}"
+}
+
+test "an extension doesn't make up for missing digits" {
+  word = each("x", " ext. ", "#", "-")
+  expect refusal_of("020 555 01{word}23") == wrong_length(7, 9)
+}
+
+test "a local number needs an area code" {
+  terms = Terms { ..sample_terms(), area_code: "" }
+  expect read_entry(sample_plan(), terms, "345 0100") fails :needs_area_code
+}
+
+test "without a trunk prefix, a national number may begin with 0" {
+  plan = Plan.new(dialing("98", "", "00"), [series("06 xxxx"), series("3xxxxx", :mobile)])
+  terms = Terms { ..sample_terms(), area_code: "" }
+  expect read_entry(plan, terms, each("06 1200-99", "+98 06 1200-99", "0098061200 to 061299")).range
+    == Range { first: 98_06_1200, last: 98_06_1299 }
+  expect read_entry(plan, terms, "300000-99999").range
+    == Range { first: 98_300000, last: 98_399999 }
+}
+
+test "a series may begin with the trunk prefix" {
+  plan = Plan.new(dialing("9", "8", "810"), [series("800 xxxx", :toll_free)])
+  entry = each("8 800 1234", "+9 800 1234", "810 9 800 1234", "+9 (8) 800 1234")
+  expect read_entry(plan, sample_terms(), entry).range.first == 9_800_1234
+}

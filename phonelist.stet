@@ -3,4 +3,83 @@
 // A panic would end the daemon's call, so no index or sum may fail on any input.
 must only panic explicitly
 
-import ./src/entries
+import ./src/blocks { Block }
+import ./src/entries { Terms }
+import ./src/numbers { NumberSet, Range }
+import ./src/overlaps { Overlap }
+import ./src/plans { Plan }
+import ./src/requests { Entry, Refusal }
+
+// A request that was accepted.
+pub data Transfer {
+  // What was listed, in the request's order.
+  entries: List<Entry>,
+  // The requested numbers, lowest first, as ranges that neither overlap nor touch.
+  ranges: List<Range>,
+  // The fewest prefixes that cover exactly those numbers, in the same order.
+  blocks: List<Block>,
+  // The numbers that were listed more than once. The indexes are those of `entries`.
+  overlaps: List<Overlap>,
+}
+
+spec fn Transfer.lists(self, number: Int) -> Bool {
+  any entry in @entries { entry.range.has(number) }
+}
+
+// Reads a request. Its text may be any bytes, and nothing in the result points into it.
+export fn read_request(plan: Plan, terms: Terms, text: [u8]) -> Transfer fails Refusal {
+  // There's an entry for each one in the text.
+  claim if succeeds {
+    requests.read_entries(plan, terms, text) returns read and read == result.entries
+  }
+
+  claim if requests.read_entries(plan, terms, text) succeeds { succeeds }
+
+  // The ranges and the blocks have just the numbers that were listed, each of them once.
+  claim if succeeds {
+    every number: Int {
+      numbers.any_has(result.ranges, number) == result.lists(number)
+        and blocks.covers(result.blocks, number) == result.lists(number)
+    }
+  }
+
+  claim if succeeds {
+    numbers.are_apart(result.ranges) and blocks.are_ascending(result.blocks)
+  }
+
+  // No fewer blocks would do.
+  claim if succeeds {
+    every others: List<Block> {
+      if every number: Int { blocks.covers(others, number) == result.lists(number) } {
+        result.blocks.size <= others.size
+      }
+    }
+  }
+
+  // No block hands over a number that isn't in the plan, or whose service may not be transferred.
+  claim if succeeds {
+    every number: Int {
+      if blocks.covers(result.blocks, number) {
+        any service in terms.services { plan.offers(service, number) }
+      }
+    }
+  }
+
+  // The overlaps have just the numbers that were listed more than once.
+  claim if succeeds {
+    overlaps.reports_all(result.overlaps, result.entries.map(entry => entry.range))
+      and every overlap in result.overlaps {
+        overlap.is_real(result.entries.map(entry => entry.range))
+      }
+  }
+
+  listed = requests.read_entries(plan, terms, text)
+  ranges = listed.map(entry => entry.range)
+  set = NumberSet.of(ranges)
+  Transfer {
+    entries: listed,
+    ranges: set.ranges,
+    blocks: blocks.cover(set),
+    overlaps: overlaps.find_overlaps(ranges),
+  }
+}

@@ -1,0 +1,67 @@
+import ./src/entries { sample_terms }
+import ./src/numbers { range }
+import ./src/places { Place }
+import ./src/plans { Plan, dialing, sample_plan, series }
+import ./src/requests { Problem }
+
+const sample_request = """
+  020 555 0150-99, 555 0100-49
+  +999 (0)20 555 0120 ext. 7
+  0800 123 456; 00999 71 000 0009 \u{2013} 071 000 0019
+  """
+
+fn read(text: Str) -> Transfer { read_request(sample_plan(), sample_terms(), text) }
+
+test "a request becomes ranges, blocks and overlaps" {
+  transfer = read_request(sample_plan(), sample_terms(), sample_request)
+  expect transfer.entries.map(entry => entry.extension) == ["", "", "7", "", ""]
+  expect transfer.entries.map(entry => entry.service)
+    == [:geographic, :geographic, :geographic, :toll_free, :mobile]
+  expect transfer.ranges == [
+    range(999_20_555_0100, 999_20_555_0199),
+    range(999_71_000_0009, 999_71_000_0019),
+    range(999_800_123_456, 999_800_123_456),
+  ]
+  expect transfer.blocks == [
+    Block { prefix: 999_20_555_01, free_digits: 2 },
+    Block { prefix: 999_71_000_0009, free_digits: 0 },
+    Block { prefix: 999_71_000_001, free_digits: 1 },
+    Block { prefix: 999_800_123_456, free_digits: 0 },
+  ]
+  expect transfer.overlaps
+    == [Overlap { earlier: 1, later: 2, range: range(999_20_555_0120, 999_20_555_0120) }]
+}
+
+test "one bad entry refuses the request, and each is pointed out" {
+  expect read("555 0100\n555 0195-05, 555 0300\n  call us") fails Refusal.bad_entries([
+    Problem { place: Place { line: 2, offset: 9, size: 11 }, reason: :ends_below_start },
+    Problem { place: Place { line: 3, offset: 33, size: 7 }, reason: :unreadable },
+  ])
+}
+
+test "a request has to list something" { expect read(each("", " \n,")) fails Refusal.no_entries }
+
+test "an extension that's set apart isn't taken for a number" {
+  expect read(each("555 0100;ext=12", "555 0100, x12", "555 0100,12")) fails Refusal.bad_entries(_)
+}
+
+test "an area code is digits, in a plan that has local numbers" {
+  expect read_request(
+    sample_plan(),
+    Terms { ..sample_terms(), area_code: "2o" },
+    "555 0100",
+  ) fails Refusal.bad_area_code
+  closed = Plan.new(dialing("9", "", ""), [series("20 xxx")])
+  expect read_request(closed, sample_terms(), "20 123") fails Refusal.bad_area_code
+}
+
+test "a block may span two services, if both were listed" {
+  plan = Plan.new(
+    dialing("9", "0", "00"),
+    List.filled_by(10, digit => {
+      series("5{digit}xx", if digit < 5 { :geographic } else { :mobile })
+    }),
+  )
+  transfer = read_request(plan, sample_terms(), "05000-05499, 05500-05999")
+  expect transfer.blocks == [Block { prefix: 95, free_digits: 3 }]
+}

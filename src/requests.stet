@@ -1,0 +1,75 @@
+// Reads all of a request's entries, or says which are wrong.
+
+import ./entries { Reason, Terms, is_transferable, read_entry }
+import ./numbers { Range }
+import ./places { Place, find_entries }
+import ./plans { Plan, Service }
+
+// A number or a range, as the request lists it.
+pub data Entry {
+  place: Place,
+  range: Range,
+  service: Service,
+  // The digits of the extension that followed the number. It's empty if there was none.
+  extension: Text,
+}
+
+pub data Problem { place: Place, reason: Reason }
+
+// Why a request was refused. None of it is transferred then.
+pub type Refusal =
+  // The terms' area code isn't digits, or the plan has no trunk prefix and so no local numbers.
+  | bad_area_code
+  | no_entries
+  // There's a problem for each entry that's wrong, in the request's order.
+  | bad_entries(List<Problem>)
+
+pub fn read_entries(plan: Plan, terms: Terms, text: [u8]) -> List<Entry> fails Refusal {
+  // Nothing is skipped: each place has its entry, with the numbers that are written there.
+  claim if succeeds { result.map(entry => entry.place) == find_entries(text) }
+  claim if succeeds {
+    every entry in result {
+      read_entry(plan, terms, written_at(text, entry.place)) returns listing
+        and listing.range == entry.range
+    }
+  }
+
+  claim if succeeds {
+    every entry in result { is_transferable(plan, terms, entry.service, entry.range) }
+  }
+
+  if not is_usable(terms.area_code, plan) { fail :bad_area_code }
+  found = find_entries(text)
+  if found.is_empty() { fail :no_entries }
+
+  var accepted = List<Entry>(), problems = List<Problem>()
+  for at, place in found {
+    invariant if problems.is_empty() { accepted.map(entry => entry.place) == found[..at] }
+
+    listing = read_entry(plan, terms, written_at(text, place)) catch reason {
+      problems.push(Problem { place, reason })
+      continue
+    }
+
+    accepted.push(Entry {
+      place,
+      range: listing.range,
+      service: listing.service,
+      extension: listing.extension,
+    })
+  }
+
+  if not problems.is_empty() { fail :bad_entries(problems) }
+  accepted
+}
+
+fn written_at(text: [u8], place: Place) -> [u8] {
+  require place.offset + place.size <= text.size
+
+  text[place.offset..place.offset + place.size]
+}
+
+// Without a trunk prefix, nothing would tell a local number from a national one.
+fn is_usable(area_code: Str, plan: Plan) -> Bool {
+  area_code.is_empty() or (plans.is_digits(area_code) and not plan.dialing.trunk_prefix.is_empty())
+}

@@ -8,6 +8,7 @@ import ./src/entries { Terms }
 import ./src/numbers { NumberSet, Range }
 import ./src/overlaps { Overlap }
 import ./src/plans { Plan }
+import ./src/report
 import ./src/requests { Entry, Refusal }
 
 // A request that was accepted.
@@ -20,6 +21,8 @@ pub data Transfer {
   blocks: List<Block>,
   // The numbers that were listed more than once. The indexes are those of `entries`.
   overlaps: List<Overlap>,
+  // All of that for a person to read, with the ranges listed by service.
+  text: Text,
 }
 
 spec fn Transfer.lists(self, number: Int) -> Bool {
@@ -76,10 +79,13 @@ export fn read_request(plan: Plan, terms: Terms, text: [u8]) -> Transfer fails R
   listed = requests.read_entries(plan, terms, text)
   ranges = listed.map(entry => entry.range)
   set = NumberSet.of(ranges)
+  cover = blocks.cover(set)
+  repeats = overlaps.find_overlaps(ranges)
   Transfer {
     entries: listed,
     ranges: set.ranges,
-    blocks: blocks.cover(set),
-    overlaps: overlaps.find_overlaps(ranges),
+    blocks: cover,
+    overlaps: repeats,
+    text: report.write(plan, listed, cover, repeats),
   }
 }

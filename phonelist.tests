@@ -32,6 +32,68 @@ test "a request becomes ranges, blocks and overlaps" {
     == [Overlap { earlier: 1, later: 2, range: range(999_20_555_0120, 999_20_555_0120) }]
 }
 
+test "the text has the ranges by service, the blocks, the overlaps and the extensions" {
+  expect read(sample_request).text == """
+    100 geographic numbers:
+      +999 20 555 0100 to +999 20 555 0199
+    11 mobile numbers:
+      +999 71 000 0009 to +999 71 000 0019
+    1 toll-free number:
+      +999 800 123 456
+    4 prefix blocks:
+      +999 20 555 01xx
+      +999 71 000 0009
+      +999 71 000 001x
+      +999 800 123 456
+    Listed more than once:
+      +999 20 555 0120 (lines 1 and 2)
+    Listed with an extension, and transferred whole:
+      +999 20 555 0120 ext. 7 (line 2)
+
+    """
+}
+
+test "an overlap within one line names it once" {
+  expect read("555 0100, 555 0100").text.ends_with("once:\n  +999 20 555 0100 (line 1)\n")
+}
+
+// One entry, among the thousand numbers from 020 555 0000 on.
+data Wish { a: Offset, b: Offset, form: Form, is_shorthand: Bool }
+type Offset = Int where 0 <= it <= 999
+type Wishes = List<Wish> where not it.is_empty()
+
+table Form      | start: Str {
+  local         | "555 0"
+  national      | "(020) 555.0"
+  international | "+99920 5550"
+  dialed_abroad | "00 999 (0)20 555 0"
+}
+
+fn Wish.text(self) -> Text {
+  first = @form.start + min(@a, @b).zero_pad(3)
+  last = max(@a, @b).zero_pad(3)
+  if @a == @b { return first }
+  if @is_shorthand { "{first}-{last}" } else { "{first} to {@form.start}{last}" }
+}
+
+test "a number matches one prefix if it was wished for, and otherwise none" (wishes: Wishes) {
+  transfer = read(wishes.map(wish => wish.text()).join("\n"))
+  prefixes = Set.of(transfer.blocks.map(block => Int(block.prefix)))
+  for offset in -1..=1000 {
+    number = 999_20_555_0000 + offset
+    is_wished = wishes.any(wish => min(wish.a, wish.b) <= offset <= max(wish.a, wish.b))
+    matches = List.filled_by(12, dropped => number / 10.pow(dropped)).count(p => prefixes.has(p))
+    expect matches == if is_wished { 1 } else { 0 }
+  }
+}
+
+test "the ranges in the text read back the same" (wishes: Wishes) {
+  transfer = read(wishes.map(wish => wish.text()).join(", "))
+  (heading_and_ranges, _) = transfer.text.cut_text("prefix block")
+  lines = heading_and_ranges.lines().filter(line => line.starts_with("  "))
+  expect read(lines.join("\n")).ranges == transfer.ranges
+}
+
 test "one bad entry refuses the request, and each is pointed out" {
   expect read("555 0100\n555 0195-05, 555 0300\n  call us") fails Refusal.bad_entries([
     Problem { place: Place { line: 2, offset: 9, size: 11 }, reason: :ends_below_start },

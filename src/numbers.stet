@@ -73,3 +73,15 @@ pub fn NumberSet.first_missing(self, range: Range) -> Number? {
   if range.first < held.first { return range.first }
   if held.last < range.last { held.last + 1 } else { none }
 }
+
+// Counts the numbers in the set.
+pub fn NumberSet.size(self) -> Int {
+  var total = 0
+  for at, range in @ranges {
+    invariant 0 <= total <= if at == 0 { 0 } else { @ranges[at - 1].last }
+
+    total += range.size()
+  }
+
+  total
+}

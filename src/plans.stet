@@ -1,5 +1,6 @@
 // A country's numbering plan: how its numbers are dialed, which exist, and what each is for.
 
+import ./blocks { Block }
 import ./numbers { Number, NumberSet, Range, max_digits }
 
 pub table Service | title: Str {
@@ -183,11 +184,17 @@ pub fn Plan.first_outside(self, service: Service, range: Range) -> Number? {
 
 // Writes a number as "+999 20 555 0100". One that isn't in the plan is written without spaces.
 export fn Plan.format(self, number: Number) -> Text {
-  digits = "{number}"
-  allocation = @allocation_of(digits) else return "+{digits}"
-  if not allocation.range.first <= number <= allocation.range.last { return "+{digits}" }
+  @format_block(Block { prefix: number, free_digits: 0 })
+}
 
-  var text = "+{@dialing.country_code}", rest = digits.trim_prefix(@dialing.country_code)
+// Writes a block as "+999 20 555 01xx", grouped as its first number is.
+export fn Plan.format_block(self, block: Block) -> Text {
+  shown = "{block.prefix}" + "x".repeat(block.free_digits)
+  allocation = @allocation_of(shown.replace("x", "0")) else return "+{shown}"
+  var rest = shown.trim_prefix(@dialing.country_code)
+  if rest.size != allocation.national_length { return "+{shown}" }
+
+  var text = "+{@dialing.country_code}"
   for group in allocation.series.pattern.words() {
     written = rest.first_bytes(group.size)
     text.add(" {written}")

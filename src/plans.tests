@@ -74,3 +74,9 @@ test "a number is grouped as its pattern is" {
   expect plan.format(999_20_555) == "+99920555"
   expect plan.format(999_22_555_0100) == "+999225550100"
 }
+
+test "a block has an x for each free digit" {
+  plan = sample_plan()
+  expect plan.format_block(Block { prefix: 999_20_55, free_digits: 5 }) == "+999 20 55x xxxx"
+  expect plan.format_block(Block { prefix: 999_7, free_digits: 8 }) == "+999 7x xxx xxxx"
+}

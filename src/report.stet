@@ -1,0 +1,59 @@
+// Writes an accepted request for a person to read.
+
+import ./blocks { Block }
+import ./numbers { NumberSet, Range }
+import ./overlaps { Overlap }
+import ./plans { Plan, Service }
+import ./requests { Entry }
+
+pub fn write(plan: Plan, entries: [Entry], blocks: [Block], overlaps: [Overlap]) -> Text {
+  proved require every overlap in overlaps {
+    overlap.earlier < entries.size and overlap.later < entries.size
+  }
+
+  var text = ""
+  for service in Service.all { add_service(edit text, plan, entries, service) }
+
+  text.add("{blocks.size.with_noun("prefix block", "prefix blocks")}:\n")
+  for block in blocks { text.add("  {plan.format_block(block)}\n") }
+
+  if not overlaps.is_empty() { text.add("Listed more than once:\n") }
+  for overlap in overlaps {
+    a = entries[overlap.earlier].place.line
+    b = entries[overlap.later].place.line
+    lines = if a == b { "line {a}" } else { "lines {a} and {b}" }
+    text.add("  {format_range(plan, overlap.range)} ({lines})\n")
+  }
+
+  extended = entries.filter(entry => not entry.extension.is_empty())
+  if not extended.is_empty() {
+    text.add("Listed with an extension, and transferred whole:\n")
+  }
+
+  for entry in extended {
+    text.add(
+      "  {plan.format(entry.range.first)} ext. {entry.extension} (line {entry.place.line})\n"
+    )
+  }
+
+  text
+}
+
+fn add_service(edit text: Text, plan: Plan, entries: [Entry], service: Service) {
+  set = NumberSet.of(entries.filter_map(entry => if entry.service == service {
+    entry.range
+  } else {
+    none
+  }))
+
+  if set.ranges.is_empty() { return }
+
+  text.add("{set.size().with_noun("{service.title} number", "{service.title} numbers")}:\n")
+  for range in set.ranges { text.add("  {format_range(plan, range)}\n") }
+}
+
+// Both ends are written in full, so that nobody has to expand anything to check them.
+fn format_range(plan: Plan, range: Range) -> Text {
+  first = plan.format(range.first)
+  if range.size() == 1 { first } else { "{first} to {plan.format(range.last)}" }
+}

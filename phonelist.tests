@@ -96,9 +96,36 @@ test "the ranges in the text read back the same" (wishes: Wishes) {
 
 test "one bad entry refuses the request, and each is pointed out" {
   expect read("555 0100\n555 0195-05, 555 0300\n  call us") fails Refusal.bad_entries([
-    Problem { place: Place { line: 2, offset: 9, size: 11 }, reason: :ends_below_start },
-    Problem { place: Place { line: 3, offset: 33, size: 7 }, reason: :unreadable },
+    Problem { place: Place { line: 2, column: 1, offset: 9, size: 11 }, reason: :ends_below_start },
+    Problem { place: Place { line: 3, column: 3, offset: 33, size: 7 }, reason: :unreadable },
   ])
+}
+
+fn explanation(text: Str) -> Text? {
+  _ = read(text) catch refusal { return refusal.explain() }
+  none
+}
+
+test "a refusal says where each problem is, and what it is" {
+  request = """
+    \u{feff}555 0195-05, 020-555-0100
+    555 0100-49 x1; +1 555 0100
+    022 555 0100
+    555 010
+    0900 123 456
+    0345 9999 to 020 000 0000
+    """
+  expect explanation(request) == """
+    line 1, column 1: the range ends below its start
+    line 1, column 14: expected a number, or two with one dash between them for a range
+    line 2, column 1: a range can't have an extension
+    line 2, column 17: the number is another country's
+    line 3, column 1: no number in the plan begins this way
+    line 4, column 1: expected 9 digits from the area code on, and found 8
+    line 5, column 1: this transfer can't include premium-rate numbers
+    line 6, column 1: the range includes +9993460000, which isn't in the same service as its start
+
+    """
 }
 
 test "a request has to list something" { expect read(each("", " \n,")) fails Refusal.no_entries }

@@ -30,6 +30,23 @@ pub type Reason =
   // The range includes this number, which is of another service than its start, or not in the plan.
   | leaves_service(Number)
 
+// Says what's wrong with an entry, in words for the customer.
+export fn Reason.explain(self) -> Text {
+  match self {
+    :unreadable => "expected a number, or two with one dash between them for a range"
+    :extension_on_range => "a range can't have an extension"
+    :other_country => "the number is another country's"
+    :needs_area_code => "the number needs its area code"
+    :not_in_plan => "no number in the plan begins this way"
+    :wrong_length(length) =>
+      "expected {length.expected} digits from the area code on, and found {length.found}"
+    :ends_below_start => "the range ends below its start"
+    :service_not_allowed(service) => "this transfer can't include {service.title} numbers"
+    :leaves_service(number) =>
+      "the range includes +{number}, which isn't in the same service as its start"
+  }
+}
+
 // What an entry asks for. `extension` is empty if it has none.
 pub data Listing { range: Range, service: Service, extension: Text }
 

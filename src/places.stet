@@ -1,7 +1,8 @@
 // Finds where each entry is in a request's text.
 
-// An entry is the `size` bytes from `offset` on. Lines are counted from 1.
-pub data Place { line: Size, offset: Size, size: Size }
+// An entry is the `size` bytes from `offset` on. Its line and its column, which is in bytes, are
+// counted from 1.
+pub data Place { line: Size, column: Size, offset: Size, size: Size }
 
 pub spec fn Place.has(self, at: Int) -> Bool { @offset <= at < @offset + @size }
 
@@ -29,18 +30,19 @@ pub fn find_entries(text: [u8]) -> List<Place> {
   claim take_in_all(result, text, start_of_text(text), text.size)
 
   var places = List<Place>(), line = 1, at: Int = start_of_text(text)
+  var line_start = at
   while at < text.size {
-    invariant 0 <= at and 1 <= line <= at + 1
+    invariant 0 <= line_start <= at and 1 <= line <= at + 1
     invariant every place in places { place.offset + place.size <= text.size }
     invariant take_in_all(places, text, start_of_text(text), at)
     decreases text.size - at
 
     if is_separator(text[at]) or is_blank(text[at]) {
-      if text[at] == '\n' { line += 1 }
+      if text[at] == '\n' { (line, line_start) = (line + 1, at + 1) }
       at += 1
     } else {
       size = entry_size(text[at..])
-      places.push(Place { line, offset: at, size })
+      places.push(Place { line, column: at - line_start + 1, offset: at, size })
       at += size
     }
   }

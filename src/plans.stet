@@ -45,6 +45,19 @@ pub type BadPlan =
   // Dialed with the trunk prefix, some of its numbers would be taken for international ones.
   | looks_international(Size)
 
+// Says what's wrong with a plan, in words for its author.
+export fn BadPlan.explain(self) -> Text {
+  match self {
+    :bad_country_code => "the country code has to be 1 to 3 digits, and can't begin with 0"
+    :bad_trunk_prefix => "the trunk prefix has to be digits"
+    :bad_international_prefix => "the international prefix has to be digits"
+    :bad_pattern(index) => "series {index + 1} has to be digits and then x's, as in 20 xxx xxxx"
+    :too_long(index) => "series {index + 1} has over {max_digits} digits with the country code"
+    :inside_another(index) => "series {index + 1} begins with the digits of another"
+    :looks_international(index) => "series {index + 1} would be dialed like an international number"
+  }
+}
+
 // A series that has been read. Its `prefix` begins with the country code.
 pub data Allocation { series: Series, prefix: Text, national_length: Size, range: Range }
 

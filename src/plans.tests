@@ -80,3 +80,5 @@ test "a block has an x for each free digit" {
   expect plan.format_block(Block { prefix: 999_20_55, free_digits: 5 }) == "+999 20 55x xxxx"
   expect plan.format_block(Block { prefix: 999_7, free_digits: 8 }) == "+999 7x xxx xxxx"
 }
+
+expect BadPlan.inside_another(0).explain() == "series 1 begins with the digits of another"

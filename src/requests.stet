@@ -24,6 +24,24 @@ pub type Refusal =
   // There's a problem for each entry that's wrong, in the request's order.
   | bad_entries(List<Problem>)
 
+// Says what's wrong, with a line for each problem. It quotes none of the request's own bytes, so
+// it's safe to log.
+export fn Refusal.explain(self) -> Text {
+  match self {
+    :bad_area_code => "the area code has to be digits, in a plan that has a trunk prefix\n"
+    :no_entries => "the request lists no numbers\n"
+    :bad_entries(problems) => {
+      var text = ""
+      for problem in problems {
+        place = problem.place
+        text.add("line {place.line}, column {place.column}: {problem.reason.explain()}\n")
+      }
+
+      text
+    }
+  }
+}
+
 pub fn read_entries(plan: Plan, terms: Terms, text: [u8]) -> List<Entry> fails Refusal {
   // Nothing is skipped: each place has its entry, with the numbers that are written there.
   claim if succeeds { result.map(entry => entry.place) == find_entries(text) }

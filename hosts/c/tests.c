@@ -1,0 +1,172 @@
+// Uses the library as a daemon would: for a long time, on several threads, and on large or hostile
+// requests.
+#include <inttypes.h>
+#include <pthread.h>
+#include <stdio.h>
+#include <stdlib.h>
+#include <string.h>
+
+#include "sample_plan.h"
+
+#define CHECK(condition)                                                \
+  do {                                                                  \
+    if (!(condition)) {                                                 \
+      fprintf(stderr, "%s:%d: not %s\n", __FILE__, __LINE__, #condition); \
+      exit(1);                                                          \
+    }                                                                   \
+  } while (0)
+
+static phonelist_Plan plan;
+
+static const phonelist_Terms terms = {
+    .area_code = TEXT("20"),
+    .services = {.data = portable_services, .size = COUNT(portable_services)},
+};
+
+static phonelist_Bytes bytes(const char *text) {
+  return (phonelist_Bytes){(const uint8_t *)text, strlen(text)};
+}
+
+static bool is_text(phonelist_Text text, const char *expected) {
+  return text.size == strlen(expected) && memcmp(text.data, expected, text.size) == 0;
+}
+
+static phonelist_Plan new_plan(const phonelist_Series *series, size_t count) {
+  phonelist_PlanOrBadPlan made = phonelist_Plan_new(&sample_dialing, (phonelist_SeriesSlice){series, count});
+  CHECK(made.kind == phonelist_PlanOrBadPlan_ok);
+  return made.ok;
+}
+
+static phonelist_Transfer accepted(const phonelist_Plan *against, const char *request) {
+  phonelist_TransferOrRefusal answer = phonelist_read_request(against, &terms, bytes(request));
+  CHECK(answer.kind == phonelist_TransferOrRefusal_ok);
+  return answer.ok;
+}
+
+static void test_nothing_points_into_the_arguments(void) {
+  char pattern[] = "20 xxx xxxx", request[] = "555 0100-99, 555 0142 x007";
+  phonelist_Series series = {.pattern = TEXT(pattern), .service = phonelist_Service_geographic};
+  phonelist_Plan own = new_plan(&series, 1);
+  memset(pattern, '?', strlen(pattern));
+  phonelist_Transfer transfer = accepted(&own, request);
+  memset(request, '?', strlen(request));
+
+  CHECK(transfer.entries.size == 2 && is_text(transfer.entries.data[1].extension, "007"));
+  CHECK(transfer.overlaps.size == 1 && transfer.overlaps.data[0].range.first == 999205550142);
+  CHECK(transfer.blocks.size == 1);
+  CHECK(transfer.blocks.data[0].prefix == 9992055501 && transfer.blocks.data[0].free_digits == 2);
+
+  phonelist_Text block = phonelist_Plan_format_block(&own, &transfer.blocks.data[0]);
+  CHECK(is_text(block, "+999 20 555 01xx"));
+  phonelist_drop_Text(&block);
+  phonelist_drop_Transfer(&transfer);
+  phonelist_drop_Plan(&own);
+}
+
+static void test_a_refusal_points_at_its_entry(void) {
+  const char *request = "555 0100\n  555 0195-05 ";
+  phonelist_TransferOrRefusal answer = phonelist_read_request(&plan, &terms, bytes(request));
+  CHECK(answer.kind == phonelist_TransferOrRefusal_failed);
+  CHECK(answer.failed.kind == phonelist_Refusal_bad_entries && answer.failed.bad_entries.size == 1);
+
+  phonelist_Problem problem = answer.failed.bad_entries.data[0];
+  CHECK(problem.reason.kind == phonelist_Reason_ends_below_start);
+  CHECK(problem.place.size == 11 && memcmp(request + problem.place.offset, "555 0195-05", 11) == 0);
+  phonelist_drop_Refusal(&answer.failed);
+}
+
+static void test_running_out_of_memory_spares_the_plan(void) {
+  phonelist_Heap heap = {.limit = 64};
+  phonelist_TransferOrRefusal answer;
+  phonelist_Bytes request = bytes("555 0001-9998");
+  CHECK(phonelist_try_read_request(&heap, &plan, &terms, request, &answer) == phonelist_OUT_OF_MEMORY);
+  phonelist_free_heap(&heap);
+
+  phonelist_Transfer transfer = accepted(&plan, "555 0100");
+  phonelist_drop_Transfer(&transfer);
+}
+
+// Damages a good request at random. No call may stop, or leave anything on its heap.
+static void *read_damaged_requests(void *seed_at) {
+  static const char marks[] = "00123456789 +-.(),;\nxeto#\t\xe2\x80\x93\xff";
+  unsigned *seed = seed_at;
+  phonelist_Heap heap = {0};
+  int accepted_count = 0;
+  for (int round = 0; round < 50000; round++) {
+    char request[] = "555 0100-49, +999 (0)71 000 0009 to 071 000 0019\n0345 1234 ext. 5";
+    for (int left = rand_r(seed) % 4; left >= 0; left--) {
+      request[rand_r(seed) % (sizeof request - 1)] = marks[rand_r(seed) % (sizeof marks - 1)];
+    }
+
+    phonelist_TransferOrRefusal answer;
+    CHECK(phonelist_try_read_request(&heap, &plan, &terms, bytes(request), &answer) == phonelist_RETURNED);
+    if (answer.kind == phonelist_TransferOrRefusal_ok) {
+      accepted_count++;
+      CHECK(phonelist_try_drop_Transfer(&heap, &answer.ok) == phonelist_RETURNED);
+    } else {
+      CHECK(phonelist_try_drop_Refusal(&heap, &answer.failed) == phonelist_RETURNED);
+    }
+    CHECK(heap.blocks_in_use == 0);
+  }
+
+  CHECK(accepted_count > 0);
+  phonelist_free_heap(&heap);
+  return NULL;
+}
+
+static void test_threads_share_a_plan(void) {
+  pthread_t threads[4];
+  unsigned seeds[] = {1, 2, 3, 4};
+  for (size_t i = 0; i < COUNT(threads); i++) {
+    CHECK(pthread_create(&threads[i], NULL, read_damaged_requests, &seeds[i]) == 0);
+  }
+  for (size_t i = 0; i < COUNT(threads); i++) CHECK(pthread_join(threads[i], NULL) == 0);
+}
+
+enum { MILLION = 1000000, LINE_SIZE = 32 };
+
+static void test_a_million_shuffled_ranges_become_one_block(void) {
+  char *request = malloc((size_t)MILLION * LINE_SIZE), *end = request;
+  CHECK(request);
+  for (int64_t i = 0; i < MILLION; i++) end += sprintf(end, "020 %06" PRId64 "0-9\n", i * 7919 % MILLION);
+
+  phonelist_Transfer transfer = accepted(&plan, request);
+  CHECK(transfer.entries.size == MILLION && transfer.overlaps.size == 0 && transfer.blocks.size == 1);
+  CHECK(transfer.blocks.data[0].prefix == 99920 && transfer.blocks.data[0].free_digits == 7);
+  phonelist_drop_Transfer(&transfer);
+  free(request);
+}
+
+// Every entry overlaps all the others, and crosses all of the plan's series.
+static void test_a_million_wide_ranges_in_a_large_plan(void) {
+  enum { SERIES_COUNT = 100000 };
+  static char patterns[SERIES_COUNT][LINE_SIZE];
+  static phonelist_Series series[SERIES_COUNT];
+  for (int i = 0; i < SERIES_COUNT; i++) {
+    size_t size = sprintf(patterns[i], "20 %05dxx", i);
+    series[i] = (phonelist_Series){{.data = patterns[i], .size = size}, phonelist_Service_geographic};
+  }
+  phonelist_Plan large = new_plan(series, SERIES_COUNT);
+
+  char *request = malloc((size_t)MILLION * LINE_SIZE), *end = request;
+  CHECK(request);
+  for (int i = 0; i < MILLION; i++) end += sprintf(end, "020 0000001-9999998\n");
+
+  phonelist_Transfer transfer = accepted(&large, request);
+  CHECK(transfer.ranges.size == 1 && transfer.overlaps.size == MILLION - 1);
+  CHECK(transfer.blocks.size == 2 * 6 * 9 + 8);  // Nine of each size at each end, and eight millions.
+  phonelist_drop_Transfer(&transfer);
+  phonelist_drop_Plan(&large);
+  free(request);
+}
+
+int main(void) {
+  plan = new_plan(sample_series, COUNT(sample_series));
+  test_nothing_points_into_the_arguments();
+  test_a_refusal_points_at_its_entry();
+  test_running_out_of_memory_spares_the_plan();
+  test_threads_share_a_plan();
+  test_a_million_shuffled_ranges_become_one_block();
+  test_a_million_wide_ranges_in_a_large_plan();
+  phonelist_drop_Plan(&plan);
+}

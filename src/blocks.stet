@@ -66,16 +66,9 @@ pub fn cover(set: NumberSet) -> List<Block> {
 
   var blocks = List<Block>()
   for at, range in set.ranges {
-    invariant every number: Int {
-      covers(blocks, number) == numbers.any_has(set.ranges[..at], number)
-    }
-
-    invariant are_ascending(blocks)
     invariant every block in blocks {
       every later in set.ranges[at..] { block.last() < later.first }
     }
-
-    invariant every block in blocks { is_forced_in(set, block.first()) }
 
     more = cover_range(range)
     prove every block in more { is_forced_in(set, block.first()) } by {
@@ -102,10 +95,8 @@ fn cover_range(range: Range) -> List<Block> {
 
   var blocks = List<Block>(), next: Int = range.first
   while next <= range.last {
-    invariant range.first <= next <= range.last + 1
+    // The blocks so far cover exactly the part of the range that's below `next`.
     invariant every number: Int { covers(blocks, number) == (range.first <= number < next) }
-    invariant every block in blocks { range.first <= block.first() <= block.last() < next }
-    invariant are_ascending(blocks)
     invariant is_forced(range, next) and every block in blocks { is_forced(range, block.first()) }
     decreases range.last + 1 - next
 
@@ -124,11 +115,7 @@ fn largest_block(range: Range) -> Block {
   claim is_largest(result, range.last)
 
   var free_digits: FreeDigits = 0
-  while free_digits < 14 and fits(range, free_digits + 1) {
-    invariant fits(range, free_digits)
-
-    free_digits += 1
-  }
+  while free_digits < 14 and fits(range, free_digits + 1) { free_digits += 1 }
 
   Block { prefix: range.first / block_size(free_digits), free_digits }
 }

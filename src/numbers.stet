@@ -40,7 +40,6 @@ pub fn NumberSet.of(ranges: [Range]) -> NumberSet {
 
   var joined = List<Range>()
   for at, range in sorted {
-    invariant are_apart(joined)
     invariant every number: Int { any_has(joined, number) == any_has(sorted[..at], number) }
     invariant every done in joined {
       every later in sorted[at..] { done.first <= later.first }

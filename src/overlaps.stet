@@ -41,7 +41,6 @@ pub fn find_overlaps(ranges: [Range]) -> List<Overlap> {
   for at in 1..order.size {
     invariant any done in 0..at { order[done] == furthest }
     invariant every done in 0..at { ranges[order[done]].last <= ranges[furthest].last }
-    invariant every overlap in overlaps { overlap.is_real(ranges) }
     invariant every j in 0..at {
       every i in 0..j {
         every number: Int {

@@ -32,9 +32,6 @@ pub fn find_entries(text: [u8]) -> List<Place> {
   var places = List<Place>(), line = 1, at: Int = start_of_text(text)
   var line_start = at
   while at < text.size {
-    invariant 0 <= line_start <= at and 1 <= line <= at + 1
-    invariant every place in places { place.offset + place.size <= text.size }
-    invariant take_in_all(places, text, start_of_text(text), at)
     decreases text.size - at
 
     if is_separator(text[at]) or is_blank(text[at]) {

@@ -52,11 +52,6 @@ proof fn forced_in_set(set: NumberSet, at: Size, start: Int) {
 
   range = set.ranges[at]
   prove not set.has(range.first - 1) and not set.has(range.last + 1)
-  prove every block: Block {
-    if is_inside(block, set) {
-      not block.has(range.first - 1) and not block.has(range.last + 1)
-    }
-  }
 }
 
 proof fn forced_blocks_are_fewest(set: NumberSet, blocks: [Block], others: [Block]) {
@@ -64,10 +59,7 @@ proof fn forced_blocks_are_fewest(set: NumberSet, blocks: [Block], others: [Bloc
   claim if covers_exactly(others, set) { blocks.size <= others.size }
 
   if covers_exactly(others, set) {
-    prove every other in others { is_inside(other, set) }
-    prove every block in blocks { covers(others, block.first()) }
     starts = others.map(other => other.first())
-    prove every block in blocks { starts.has(block.first()) }
     pigeonhole(blocks, block => block.first(), starts)
   }
 }

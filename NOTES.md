@@ -20,3 +20,23 @@ SPEC.md is silent on these. Each says what the library does until the owner deci
    even in the middle of a range.
 6. Nothing that I listed is skipped. If one entry is bad, the whole request is refused.
 7. If I list a number twice, I'm told, and it's transferred once.
+
+## Other rules
+- A range's end is shorthand if it has no `+` and no more digits than follow the first group of its
+  start's pattern, or than the pattern has x's if it has one group. A longer end is a whole number.
+- A range that ends at its start is one number. Only an entry of one number may have an extension.
+- A comma or a semicolon always ends an entry, so `555 0100,12` and `555 0100;ext=12` are refused
+  for their second entry, and aren't read as extensions.
+- An en dash or an em dash is a dash, a no-break space is a space, letters may be in either case, and
+  a byte order mark at the start is ignored.
+- A tab inside a number, `..`, and a parenthesis at a number's end are refused, since the digits
+  there may be an extension or a range's end.
+- A trunk prefix after the country code is dropped, unless the digits begin a series as they stand.
+- A local number is refused if the terms have no area code. A plan with no trunk prefix has no local
+  numbers: bare digits are national there, and an area code in the terms is refused.
+- A request with no entries is refused. If the terms allow no services, so is every entry.
+- Ranges are sorted by value, so shorter numbers come first. Ranges that touch are joined even across
+  services, and so are blocks. The text lists its ranges by service.
+- Each entry that shares a number is named in some overlap, but not every pair of them is.
+- A plan is refused if one series begins with another's digits, if a number would have over 15 digits
+  with its country code, or if a national number could be taken for an international one.

@@ -128,6 +128,34 @@ test "a refusal says where each problem is, and what it is" {
     """
 }
 
+test "a slip in a range's end is refused" {
+  entry = each(
+    "020 555 0100 to 555 014",
+    "020 520 0100 to 52 0149",
+    "020 555 0100-49 12",
+    "020 345 0100 - 345 014",
+  )
+  expect explanation(entry) == "line 1, column 1: the range's end isn't grouped like its start\n"
+}
+
+test "each slip in a range's end is pointed out" {
+  expect explanation("555 0200\n020 555 0100-49.12, 0800 000 100 - 0800 00") == """
+    line 2, column 1: the range's end isn't grouped like its start
+    line 2, column 21: the range's end isn't grouped like its start
+
+    """
+}
+
+test "an end may be grouped like its start or the plan, and a whole number in any way" {
+  entry = each(
+    "+999205550100 to 555 0149",
+    "(020) 555.0100 - (555) 0149",
+    "020 555 01 00 - 01 49",
+    "020 555 0100 to 0205 550 149",
+  )
+  expect read(entry).ranges == [range(999_20_555_0100, 999_20_555_0149)]
+}
+
 test "a request has to list something" { expect read(each("", " \n,")) fails Refusal.no_entries }
 
 test "an extension that's set apart isn't taken for a number" {

@@ -29,6 +29,8 @@ test ends_of {
   "020 555 0100-9"            => (999_20_555_0100, 999_20_555_0109)
   "020 555 0100-00"           => (999_20_555_0100, 999_20_555_0100)
   "020 555 0195-205"          => (999_20_555_0195, 999_20_555_0205)
+  "020 555 9990-60009"        => (999_20_555_9990, 999_20_556_0009)
+  "020 555 0100-555014"       => (999_20_555_0100, 999_20_555_5014)
   "020 555 0000-0099"         => (999_20_555_0000, 999_20_555_0099)
   "555 0100 to 556 0000"      => (999_20_555_0100, 999_20_556_0000)
   "021 555 0100 to 555 0149"  => (999_21_555_0100, 999_21_555_0149)
@@ -40,6 +42,8 @@ test refusal_of {
   "020 555 0195-05"                   => :ends_below_start
   "020 555 0199-0"                    => :ends_below_start
   "020 555 0100 - 020 555 0099"       => :ends_below_start
+  "020 555 0100 to 554 0149"          => :ends_below_start
+  "020 555 010 to 555 014"            => wrong_length(8, 9)
   "020 555 010"                       => wrong_length(8, 9)
   "020 555 0100 12"                   => wrong_length(11, 9)
   "020 555 01-49"                     => wrong_length(7, 9)

@@ -150,6 +150,9 @@ pub fn Series.subscriber_digits(self) -> Int {
   if rest is some(groups) { groups.size - groups.count(" ") } else { @pattern.count("x") }
 }
 
+// The size of each of the pattern's groups, so "20 xxx xxxx" has 2, 3 and 4.
+pub fn Series.group_sizes(self) -> List<Size> { @pattern.words().map(group => group.size) }
+
 fn may_look_international(dialing: Dialing, leading: Str) -> Bool {
   exit = dialing.international_prefix
   dialed = dialing.trunk_prefix + leading

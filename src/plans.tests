@@ -60,6 +60,11 @@ test "a series has the numbers that fit its pattern" {
   expect plan.allocation_of("99934") is none
 }
 
+test "a pattern's groups are what its spaces set apart" {
+  expect series(each("20 xxx xxxx", "7x xxx xxxx", " 20  5xx xxxx ")).group_sizes() == [2, 3, 4]
+  expect series("3xxxxx").group_sizes() == [6]
+}
+
 test "a range may cross series, but not a gap or another service" {
   plan = sample_plan()
   expect plan.first_outside(:geographic, range(999_20_000_0000, 999_21_999_9999)) is none

@@ -2,8 +2,28 @@
 
 import ./plans { is_digits }
 
-// The digits of a number, or of a range's end, without their punctuation.
-pub data Written { has_plus: Bool, digits: Text }
+// A number, or a range's end. `digits` is its `text` without the punctuation.
+pub data Written { text: List<u8>, has_plus: Bool, digits: Text }
+
+// The size of each unbroken run of digits, so "(020) 555.0100" has 3, 3 and 4.
+pub fn Written.group_sizes(self) -> List<Size> {
+  // Each digit is in one group, and nothing else is.
+  claim result.sum() == @text.count(byte => byte.is_digit())
+  claim every size in result { size > 0 }
+
+  var sizes = List<Size>(), size: Size = 0
+  for byte in @text {
+    if byte.is_digit() {
+      size += 1
+    } else if size > 0 {
+      sizes.push(size)
+      size = 0
+    }
+  }
+
+  if size > 0 { sizes.push(size) }
+  sizes
+}
 
 // A number, or a range if it has an `end`.
 pub data Span { start: Written, end: Written? }
@@ -68,5 +88,5 @@ fn read_written(text: [u8]) -> Written? {
     }
   }
 
-  Written { has_plus, digits }
+  Written { text: trimmed, has_plus, digits }
 }

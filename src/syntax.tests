@@ -30,6 +30,19 @@ test shown {
 
 expect read_span([0xff, '1']) is none
 
+fn groups_in(text: [u8]) -> (List<Size>, List<Size>)? {
+  span = try read_span(text)
+  (span.start.group_sizes(), (try span.end).group_sizes())
+}
+
+test groups_in {
+  "+999205550100-49"                 => ([12], [2])
+  "020 555 0100 to 555 014"          => ([3, 3, 4], [3, 3])
+  "+999 (0)20 555.0100 - (555) 0149" => ([3, 1, 2, 3, 4], [3, 4])
+  "555  0100\u{2013}49\u{a0}12"      => ([3, 4], [2, 2])
+  "555(0100 - . 4()9"                => ([3, 4], [1, 1])
+}
+
 test read_extension {
   "x12"          => "12"
   "X 012"        => "012"

@@ -57,6 +57,18 @@ pub spec fn is_transferable(plan: Plan, terms: Terms, service: Service, range: R
   }
 }
 
+// The text is a good number and a shorthand end of several groups, which are neither the number's
+// last groups nor its pattern's.
+spec fn has_misgrouped_end(plan: Plan, terms: Terms, text: [u8]) -> Bool {
+  syntax.read_span(text) is some(span)
+    and span.end is some(end)
+    and read_number(plan, terms, span.start) returns (_, series)
+    and is_shorthand(end, series)
+    and end.group_sizes().size >= 2
+    and not span.start.group_sizes().ends_with(end.group_sizes())
+    and not series.group_sizes().ends_with(end.group_sizes())
+}
+
 pub fn read_entry(plan: Plan, terms: Terms, entry: [u8]) -> Listing fails Reason {
   claim if succeeds { is_transferable(plan, terms, result.service, result.range) }
 
@@ -64,6 +76,11 @@ pub fn read_entry(plan: Plan, terms: Terms, entry: [u8]) -> Listing fails Reason
   claim if succeeds {
     read_range(plan, terms, syntax.before_extension(entry)) returns (range, _)
       and range == result.range
+  }
+
+  // Digits that were written apart are never run together, unless they line up.
+  claim if succeeds {
+    not has_misgrouped_end(plan, terms, syntax.before_extension(entry))
   }
 
   numbers = syntax.before_extension(entry)
@@ -85,7 +102,7 @@ fn read_range(plan: Plan, terms: Terms, text: [u8]) -> (Range, Service) fails Re
   (first, series) = read_number(plan, terms, span.start)
   end = span.end else return (Range { first, last: first }, series.service)
 
-  if not end.has_plus and end.digits.size <= series.subscriber_digits() {
+  if is_shorthand(end, series) {
     count = FreeDigits.of(end.digits.size) else panic("a pattern has at most 14 digits")
     ending = end.digits.parse_digits(10) else panic("an end has only digits")
     if ending >= block_size(count) { panic("an end is below 10 to the power of its size") }
@@ -95,6 +112,10 @@ fn read_range(plan: Plan, terms: Terms, text: [u8]) -> (Range, Service) fails Re
   (last, _) = read_number(plan, terms, end)
   if last < first { fail :ends_below_start }
   (Range { first, last }, series.service)
+}
+
+fn is_shorthand(end: Written, series: plans.Series) -> Bool {
+  not end.has_plus and end.digits.size <= series.subscriber_digits()
 }
 
 // Returns the range that ends where the last `count` digits of `first` are replaced by `ending`.

@@ -72,6 +72,46 @@ test "a shorthand end replaces the last digits, or is refused" (start: TwoDigits
   }
 }
 
+// Every way to write the digits with or without a space between each two.
+fn groupings(digits: Str) -> List<Text> {
+  var texts: List<Text> = [digits.first_bytes(1)]
+  for digit in digits.bytes[1..] {
+    texts = texts.map(text => "{text}{Char(digit)}") + texts.map(text => "{text} {Char(digit)}")
+  }
+
+  texts
+}
+
+test "however a range is grouped, it's accepted just if its end is one group or lines up" {
+  plan = sample_plan()
+  front = each("", "020 ", "+99920")
+  ends = groupings("1234569".last_bytes(each(1..=7)))
+  for grouped in groupings("1234560") {
+    start = front + grouped
+
+    // The last number, as the customer would write it in full, and as the plan would.
+    in_full = [" {start.trim_suffix("0")}9", " 20 123 4569"]
+    for end in ends {
+      entry = "{start}-{end}"
+      if not end.has(' ') or in_full.any(last => last.ends_with(" {end}")) {
+        expect read_entry(plan, sample_terms(), entry).range
+          == Range { first: 999_20_123_4560, last: 999_20_123_4569 }
+      } else {
+        expect read_entry(plan, sample_terms(), entry) fails _
+      }
+    }
+  }
+}
+
+test "a digit that's dropped from a grouped end never transfers anything" {
+  start = each("020 500 0100", "+999205000100", "500 01 00", "0800 500 100")
+  end = if start.starts_with("0800") { "555 149" } else { "555 0149" }
+  for at, byte in end.bytes {
+    slip = end.first_bytes(at) + end.last_bytes(end.size - at - 1)
+    if byte.is_digit() { expect refusal_of("{start} to {slip}") is not none }
+  }
+}
+
 test "an extension is kept beside its number" (extension: u32) {
   word = each("x", " X ", " ext. ", "ext", " Extension ", "#")
   listing = read_entry(sample_plan(), sample_terms(), "555 0100{word}{extension}")

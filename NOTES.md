@@ -20,10 +20,15 @@ SPEC.md is silent on these. Each says what the library does until the owner deci
    even in the middle of a range.
 6. Nothing that I listed is skipped. If one entry is bad, the whole request is refused.
 7. If I list a number twice, I'm told, and it's transferred once.
+8. Digits that I wrote apart in a shorthand end are never run together unless they line up with my
+   start's groups or the plan's.
 
 ## Other rules
 - A range's end is shorthand if it has no `+` and no more digits than follow the first group of its
   start's pattern, or than the pattern has x's if it has one group. A longer end is a whole number.
+- An unreadable entry, or one whose start is a bad number, is refused for that. An end that isn't
+  grouped like its start (`misgrouped_end`) comes before every other reason.
+- Each reason keeps its value for the caller when another is added.
 - A range that ends at its start is one number. Only an entry of one number may have an extension.
 - A comma or a semicolon always ends an entry, so `555 0100,12` and `555 0100;ext=12` are refused
   for their second entry, and aren't read as extensions.

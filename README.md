@@ -39,6 +39,16 @@ Entries are separated by line ends, commas or semicolons. Spaces, dots and paren
 | Full range | `020 555 0100 to 020 555 0149`, or with a dash |
 | One number with an extension | `555 0100 x12`, or with `ext`, `ext.`, `extension` or `#` |
 
+A group is an unbroken run of digits. A shorthand end of two or more groups has to line up with its
+start: its groups have the same sizes, in order, as the start's last groups, either as it was written
+or in the plan's pattern. Whole groups must match, the end's first one too. So `020 555 01 00 - 01 49`
+and `+999205550100 to 555 0149` are accepted, and `020 555 0100 to 555 014` and `020 555 0100-49 12`
+are refused.
+
+A slip in an end of one group can't be seen: `020 555 0100-555014` is accepted as 4,915 numbers. Nor
+can one that happens to line up: `0800 000 100-149 123` ends at `0800 149 123`, even if 123 was meant
+as an extension.
+
 A dash always marks a range, so `020-555-0100` is refused. NOTES.md says why, and has the finer rules.
 
 ## Calling it
@@ -63,7 +73,9 @@ For every request that's accepted:
 - Every number in a block lies in one of the plan's series whose service the terms allow.
 - Expanding a shorthand end is refused just when it's below the digits that it replaces, and never
   changes the digits in front of those.
-- An entry's numbers come only from the text before its first `x`, `e` or `#`, where an extension begins.
+- A shorthand end of several groups lines up with its start's groups or its pattern's. Finding where
+  the groups begin and end is only tested.
+ only from the text before its first `x`, `e` or `#`, where an extension begins.
 - Everything in the text but blanks and separators is part of an entry that's in the result.
 - The overlaps hold exactly the numbers that are in more than one entry.
 

@@ -16,7 +16,7 @@ pub data Terms {
 
 pub data WrongLength { found: Size, expected: Size }
 
-// Why an entry was refused.
+// Why an entry was refused. A case's position is its value in C, so a new one goes last.
 pub type Reason =
   | unreadable
   | extension_on_range
@@ -29,6 +29,9 @@ pub type Reason =
   | service_not_allowed(Service)
   // The range includes this number, which is of another service than its start, or not in the plan.
   | leaves_service(Number)
+  // A shorthand end has several groups of digits, and their sizes aren't those of the start's last
+  // groups, either as it was written or in the plan.
+  | misgrouped_end
 
 // Says what's wrong with an entry, in words for the customer.
 export fn Reason.explain(self) -> Text {
@@ -44,6 +47,7 @@ export fn Reason.explain(self) -> Text {
     :service_not_allowed(service) => "this transfer can't include {service.title} numbers"
     :leaves_service(number) =>
       "the range includes +{number}, which isn't in the same service as its start"
+    :misgrouped_end => "the range's end isn't grouped like its start"
   }
 }
 
@@ -98,11 +102,14 @@ pub fn read_entry(plan: Plan, terms: Terms, entry: [u8]) -> Listing fails Reason
 
 // Returns a range, and the service of its first number.
 fn read_range(plan: Plan, terms: Terms, text: [u8]) -> (Range, Service) fails Reason {
+  claim (fails :misgrouped_end) == has_misgrouped_end(plan, terms, text)
+
   span = syntax.read_span(text) else fail :unreadable
   (first, series) = read_number(plan, terms, span.start)
   end = span.end else return (Range { first, last: first }, series.service)
 
   if is_shorthand(end, series) {
+    if not lines_up(end, span.start, series) { fail :misgrouped_end }
     count = FreeDigits.of(end.digits.size) else panic("a pattern has at most 14 digits")
     ending = end.digits.parse_digits(10) else panic("an end has only digits")
     if ending >= block_size(count) { panic("an end is below 10 to the power of its size") }
@@ -116,6 +123,13 @@ fn read_range(plan: Plan, terms: Terms, text: [u8]) -> (Range, Service) fails Re
 
 fn is_shorthand(end: Written, series: plans.Series) -> Bool {
   not end.has_plus and end.digits.size <= series.subscriber_digits()
+}
+
+// A digit too few or too many shifts all those before it, which can add thousands of numbers to a
+// range. Only the gaps in an end can show that, so an end of one group has to be taken as it is.
+fn lines_up(end: Written, start: Written, series: plans.Series) -> Bool {
+  groups = end.group_sizes()
+  groups.size < 2 or start.group_sizes().ends_with(groups) or series.group_sizes().ends_with(groups)
 }
 
 // Returns the range that ends where the last `count` digits of `first` are replaced by `ending`.

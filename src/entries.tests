@@ -97,7 +97,7 @@ test "however a range is grouped, it's accepted just if its end is one group or 
         expect read_entry(plan, sample_terms(), entry).range
           == Range { first: 999_20_123_4560, last: 999_20_123_4569 }
       } else {
-        expect read_entry(plan, sample_terms(), entry) fails _
+        expect read_entry(plan, sample_terms(), entry) fails :misgrouped_end
       }
     }
   }
@@ -110,6 +110,22 @@ test "a digit that's dropped from a grouped end never transfers anything" {
     slip = end.first_bytes(at) + end.last_bytes(end.size - at - 1)
     if byte.is_digit() { expect refusal_of("{start} to {slip}") is not none }
   }
+}
+
+test "a misgrouped end comes after an unreadable entry or a bad start" {
+  expect refusal_of(each("020 555 0100-49 12 x", "020 555 0100-49 (12)")) == :unreadable
+  expect refusal_of("+998 20 555 0100-49 12") == :other_country
+  expect refusal_of("022 555 0100-49 12") == :not_in_plan
+  terms = Terms { ..sample_terms(), area_code: "" }
+  expect read_entry(sample_plan(), terms, "555 0100-49 12") fails :needs_area_code
+}
+
+test "a misgrouped end comes before every other reason" {
+  expect refusal_of(each("020 555 0100-00 49", "020 555 0100-01 49 x12", "0900 123 400-4 49"))
+    == :misgrouped_end
+  plan = Plan.new(dialing("999", "0", "00"), [series("20 5xx xxxx")])
+  expect read_entry(plan, sample_terms(), "599 9999-600 0000") fails :leaves_service(_)
+  expect read_entry(plan, sample_terms(), "599 9999-6000 000") fails :misgrouped_end
 }
 
 test "an extension is kept beside its number" (extension: u32) {

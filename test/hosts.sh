@@ -44,6 +44,10 @@ expect '' '020 555 0195-05, 0900 123 456\n555 0100\n' 1 \
 line 1, column 18: this transfer can't include premium-rate numbers
 line 2, column 1: the number needs its area code"
 
+expect 20 '555 0200\n020 555 0100-49.12, 0800 000 100 - 0800 00\n' 1 \
+"line 2, column 1: the range's end isn't grouped like its start
+line 2, column 21: the range's end isn't grouped like its start"
+
 expect 20 '555 0100\000\377' 1 \
   'line 1, column 1: expected a number, or two with one dash between them for a range'
 expect 20 '' 1 'the request lists no numbers'

@@ -75,6 +75,20 @@ static void test_a_refusal_points_at_its_entry(void) {
   phonelist_drop_Refusal(&answer.failed);
 }
 
+// A daemon may have stored these values, or have been compiled with them.
+static void test_the_reasons_keep_their_values(void) {
+  CHECK(phonelist_Reason_unreadable == 0);
+  CHECK(phonelist_Reason_extension_on_range == 1);
+  CHECK(phonelist_Reason_other_country == 2);
+  CHECK(phonelist_Reason_needs_area_code == 3);
+  CHECK(phonelist_Reason_not_in_plan == 4);
+  CHECK(phonelist_Reason_wrong_length == 5);
+  CHECK(phonelist_Reason_ends_below_start == 6);
+  CHECK(phonelist_Reason_service_not_allowed == 7);
+  CHECK(phonelist_Reason_leaves_service == 8);
+  CHECK(phonelist_Reason_misgrouped_end == 9);
+}
+
 static void test_running_out_of_memory_spares_the_plan(void) {
   phonelist_Heap heap = {.limit = 64};
   phonelist_TransferOrRefusal answer;
@@ -164,6 +178,7 @@ int main(void) {
   plan = new_plan(sample_series, COUNT(sample_series));
   test_nothing_points_into_the_arguments();
   test_a_refusal_points_at_its_entry();
+  test_the_reasons_keep_their_values();
   test_running_out_of_memory_spares_the_plan();
   test_threads_share_a_plan();
   test_a_million_shuffled_ranges_become_one_block();

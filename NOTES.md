@@ -1,15 +1,10 @@
 # Notes
 
 ## Open questions
-SPEC.md is silent on these. Each says what the library does until the owner decides otherwise.
-
-- **Can a dash group digits, as in `020-555-0100`?** No, it always marks a range, so that is refused.
-  Otherwise `020 555 01-49`, a range with two digits missing, would pass as somebody's number.
-- **Does an overlap refuse a request?** No. Its numbers are transferred once, and it's reported.
-- **Does an extension refuse a request?** No. The whole number in front of it is transferred, and
-  the extension is handed back beside it.
-- **What is the check on service types?** The caller says which services a transfer may include.
-  A range also has to stay within one service.
+- **Should a bare extension that happens to line up be caught?** `0800 000 100-149 123` is accepted
+  as 149,024 numbers, since it reads just like a range that ends at `0800 149 123`. So rule 4 can only
+  be sure of an extension that's marked, as by `x` or `ext`. Catching the rest would take a new rule,
+  such as a limit on a shorthand range's size.
 
 ## Rules that must always hold
 1. The prefix blocks cover every number that I asked for, and not one number more.
@@ -24,6 +19,11 @@ SPEC.md is silent on these. Each says what the library does until the owner deci
    start's groups or the plan's.
 
 ## Other rules
+- A dash always marks a range, so `020-555-0100` is refused. Otherwise `020 555 01-49`, a range with
+  two digits missing, would pass as somebody's number.
+- An overlap is reported, and doesn't refuse the request.
+- A number with an extension is transferred whole, and the extension is handed back beside it.
+- The caller names the services that a transfer may include, and a range stays within one of them.
 - A range's end is shorthand if it has no `+` and no more digits than follow the first group of its
   start's pattern, or than the pattern has x's if it has one group. A longer end is a whole number.
 - An unreadable entry, or one whose start is a bad number, is refused for that. An end that isn't

@@ -75,7 +75,8 @@ For every request that's accepted:
   changes the digits in front of those.
 - A shorthand end of several groups lines up with its start's groups or its pattern's. Finding where
   the groups begin and end is only tested.
- only from the text before its first `x`, `e` or `#`, where an extension begins.
+- An entry's numbers come only from the text before its first `x`, `e` or `#`, where an extension
+  begins.
 - Everything in the text but blanks and separators is part of an entry that's in the result.
 - The overlaps hold exactly the numbers that are in more than one entry.
 

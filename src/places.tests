@@ -11,3 +11,12 @@ test located {
   "\u{feff}1\n2"             => ["1:1", "2:2"]
   "1\r2"                     => ["1:1\r2"]
 }
+
+test "a column counts bytes from the start of its line, without a byte order mark" {
+  expect find_entries("\u{feff} 1;\u{a0}2,3\r\n\n\t4 5 ") == [
+    Place { line: 1, column: 2, offset: 4, size: 1 },
+    Place { line: 1, column: 4, offset: 6, size: 3 },
+    Place { line: 1, column: 8, offset: 10, size: 1 },
+    Place { line: 3, column: 2, offset: 15, size: 3 },
+  ]
+}

@@ -1,5 +1,7 @@
 // A country's numbering plan: how its numbers are dialed, which exist, and what each is for.
 
+part proofs/patterns
+
 import ./blocks { Block }
 import ./numbers { Number, NumberSet, Range, max_digits }
 
@@ -30,6 +32,29 @@ pub data Series {
   // area or network code, and a range's shorthand end can't change it.
   pattern: Text,
   service: Service,
+}
+
+// The pattern without its spaces, which has a byte for each digit of a national number.
+pub spec fn Series.places(self) -> [u8] { @pattern.filter(byte => byte != ' ') }
+
+pub spec fn Series.groups(self) -> [Int] { sizes_between_spaces(@pattern) }
+
+spec fn sizes_between_spaces(text: [u8]) -> [Int] {
+  text.parts(' ').map(group => group.size).filter(size => size > 0)
+}
+
+// Spaces aside, the pattern is some digits and then some x's.
+pub spec fn Series.is_well_formed(self) -> Bool {
+  places = @places()
+  leading = places.find_or_end('x')
+  places.size > 0 and every at, byte in places {
+    if at < leading { byte.is_digit() } else { byte == 'x' }
+  }
+}
+
+// The most digits that a shorthand end may replace.
+pub spec fn Series.longest_shorthand(self) -> Int {
+  if @groups().size >= 2 { @groups()[1..].sum() } else { @places().count_of('x') }
 }
 
 // What's wrong with a plan. A number in a case is the index of the series at fault.
@@ -146,12 +171,26 @@ fn allocate(dialing: Dialing, series: Series, index: Size) -> Allocation fails B
 
 // How many digits follow the area code, or if the pattern shows none, how many are free.
 pub fn Series.subscriber_digits(self) -> Int {
+  claim if @is_well_formed() { result == @longest_shorthand() } by {
+    only_plain_spaces(self)
+    trimming_keeps_groups(@pattern)
+    groups_after_first(@pattern.trim())
+    counts_one_byte(@pattern, "x")
+  }
+
   (_, rest) = @pattern.trim().cut(' ')
   if rest is some(groups) { groups.size - groups.count(" ") } else { @pattern.count("x") }
 }
 
 // The size of each of the pattern's groups, so "20 xxx xxxx" has 2, 3 and 4.
-pub fn Series.group_sizes(self) -> List<Size> { @pattern.words().map(group => group.size) }
+pub fn Series.group_sizes(self) -> List<Size> {
+  claim if @is_well_formed() { result == @groups() } by {
+    only_plain_spaces(self)
+    words_are_groups(@pattern)
+  }
+
+  @pattern.words().map(group => group.size)
+}
 
 fn may_look_international(dialing: Dialing, leading: Str) -> Bool {
   exit = dialing.international_prefix

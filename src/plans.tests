@@ -65,6 +65,16 @@ test "a pattern's groups are what its spaces set apart" {
   expect series("3xxxxx").group_sizes() == [6]
 }
 
+fn subscriber_digits_of(pattern: Str) -> Int { series(pattern).subscriber_digits() }
+
+test subscriber_digits_of {
+  "20 xxx xxxx"    => 7
+  "7x xxx xxxx"    => 7
+  " 20  5xx xxxx " => 7
+  " 3xxxxx "       => 5
+  "112"            => 0
+}
+
 test "a range may cross series, but not a gap or another service" {
   plan = sample_plan()
   expect plan.first_outside(:geographic, range(999_20_000_0000, 999_21_999_9999)) is none

@@ -6,13 +6,22 @@ import ./plans { is_digits }
 pub data Written { text: List<u8>, has_plus: Bool, digits: Text }
 
 // The size of each unbroken run of digits, so "(020) 555.0100" has 3, 3 and 4.
+pub spec fn groups_in(text: [u8]) -> [Int] {
+  text.split_where(byte => not byte.is_digit()).map(run => run.size).filter(size => size > 0)
+}
+
 pub fn Written.group_sizes(self) -> List<Size> {
+  claim result == groups_in(@text)
+
   // Each digit is in one group, and nothing else is.
   claim result.sum() == @text.count(byte => byte.is_digit())
   claim every size in result { size > 0 }
 
   var sizes = List<Size>(), size: Size = 0
-  for byte in @text {
+  for at, byte in @text {
+    invariant size <= at and every digit in @text[at - size..at] { digit.is_digit() }
+    invariant sizes + groups_in(@text[at - size..]) == groups_in(@text)
+
     if byte.is_digit() {
       size += 1
     } else if size > 0 {

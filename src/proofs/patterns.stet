@@ -1,0 +1,96 @@
+// Why std's text functions read a pattern as the claims describe it.
+
+part of plans
+
+spec fn has_plain_spaces(text: [u8]) -> Bool {
+  every byte in text { byte is not '\t' | '\n' | '\r' | 12 }
+}
+
+proof fn only_plain_spaces(series: Series) {
+  require series.is_well_formed()
+  claim has_plain_spaces(series.pattern)
+}
+
+proof fn counts_one_byte(text: [u8], part: [u8]) {
+  require part.size == 1
+  claim text.count_occurrences(part) == text.count_of(part[0])
+}
+
+proof fn groups_around_space(text: [u8], at: Int) {
+  require 0 <= at < text.size, text[at] == ' '
+  claim sizes_between_spaces(text)
+    == sizes_between_spaces(text[..at]) + sizes_between_spaces(text[at + 1..])
+
+  prove text == text[..at] + [' '] + text[at + 1..]
+
+  parts_join(text[..at], ' ', text[at + 1..])
+}
+
+proof fn groups_hold_all_but_spaces(text: [u8]) {
+  claim sizes_between_spaces(text).sum() == text.size - text.count_of(' ')
+}
+
+proof fn outer_spaces_keep_groups(text: [u8], start: Int, end: Int) {
+  require 0 <= start <= end <= text.size
+  require every at, byte in text { start <= at < end or byte == ' ' }
+  decreases text.size
+  claim sizes_between_spaces(text[start..end]) == sizes_between_spaces(text)
+
+  if start > 0 {
+    groups_around_space(text, 0)
+    outer_spaces_keep_groups(text[1..], start - 1, end - 1)
+  } else if end < text.size {
+    groups_around_space(text, text.size - 1)
+    outer_spaces_keep_groups(text[..text.size - 1], start, end)
+  }
+}
+
+proof fn trimming_keeps_groups(text: [u8]) {
+  require has_plain_spaces(text)
+  claim sizes_between_spaces(text.trim()) == sizes_between_spaces(text)
+
+  start = spaces_from(text, 0)
+  end = spaces_back(text, start, text.size)
+  prove every at in 0..start { text[at] == ' ' }
+  prove every at in end..text.size { text[at] == ' ' }
+  outer_spaces_keep_groups(text, start, end)
+}
+
+proof fn groups_after_first(text: [u8]) {
+  require text.size == 0 or (text[0] != ' ' and text[text.size - 1] != ' ')
+
+  spec groups = sizes_between_spaces(text)
+  claim if text.cut(' ').1 is some(rest) {
+    groups.size >= 2 and groups[1..].sum() == rest.size - rest.count_occurrences(" ")
+  } else {
+    groups.size <= 1
+  }
+
+  if text.find(' ') is some(at) {
+    rest = text[at + 1..]
+    groups_around_space(text, at)
+    parts_one(text[..at], ' ')
+    groups_hold_all_but_spaces(rest)
+    counts_one_byte(rest, " ")
+    prove rest.count_of(' ') < rest.size
+    prove groups[1..] == sizes_between_spaces(rest)
+  }
+}
+
+proof fn words_are_groups(text: [u8]) {
+  require has_plain_spaces(text)
+  decreases text.size
+  claim text.word_list().map(word => word.size) == sizes_between_spaces(text)
+
+  start = text.word_start(0)
+  outer_spaces_keep_groups(text, start, text.size)
+  if start < text.size {
+    end = text.word_end(start + 1)
+    parts_one(text[start..end], ' ')
+    words_are_groups(text[end..])
+    if end < text.size {
+      groups_around_space(text[start..], end - start)
+      groups_around_space(text[end..], 0)
+    }
+  }
+}

@@ -25,6 +25,10 @@ pub data Dialing {
   international_prefix: Text,
 }
 
+spec fn is_country_code(code: [u8]) -> Bool {
+  1 <= code.size <= 3 and code[0] != '0' and every byte in code { byte.is_digit() }
+}
+
 // One row of a plan.
 pub data Series {
   // The digits that begin these national numbers, and then an x for each other digit, as in
@@ -43,13 +47,28 @@ spec fn sizes_between_spaces(text: [u8]) -> [Int] {
   text.parts(' ').map(group => group.size).filter(size => size > 0)
 }
 
+// The digits that all of its national numbers begin with.
+pub spec fn Series.leading(self) -> [u8] { @places()[..@places().find_or_end('x')] }
+
 // Spaces aside, the pattern is some digits and then some x's.
 pub spec fn Series.is_well_formed(self) -> Bool {
   places = @places()
-  leading = places.find_or_end('x')
+  leading = @leading().size
   places.size > 0 and every at, byte in places {
     if at < leading { byte.is_digit() } else { byte == 'x' }
   }
+}
+
+// There's a digit for each place, and it's the same one wherever the place isn't an x.
+pub spec fn fits(digits: [u8], places: [u8]) -> Bool {
+  digits.size == places.size and every at, digit in digits {
+    digit.is_digit() and (places[at] == 'x' or places[at] == digit)
+  }
+}
+
+// Written out, the number is the country code and then digits that fit the pattern.
+pub spec fn Series.has(self, country_code: [u8], number: Int) -> Bool {
+  number >= 0 and fits(decimal(number), country_code + @places())
 }
 
 // The most digits that a shorthand end may replace.
@@ -86,6 +105,15 @@ export fn BadPlan.explain(self) -> Text {
 // A series that has been read. Its `prefix` begins with the country code.
 pub data Allocation { series: Series, prefix: Text, national_length: Size, range: Range }
 
+// Its fields say just what its pattern does.
+pub spec fn Allocation.follows_pattern(self, country_code: [u8]) -> Bool {
+  @series.is_well_formed()
+    and @prefix == country_code + @series.leading()
+    and @national_length == @series.places().size
+    and country_code.size + @national_length <= 15
+    and every number: Int { @range.has(number) == @series.has(country_code, number) }
+}
+
 // A numbering plan that has been checked. It never changes, so threads may share one.
 pub type Plan {
   pub readonly dialing: Dialing,
@@ -94,6 +122,8 @@ pub type Plan {
   // Each service's numbers, joined, so that a range of any size is checked by one search.
   by_service: List<NumberSet>,
 }
+  claim is_country_code(@dialing.country_code)
+  claim every allocation in @allocations { allocation.follows_pattern(@dialing.country_code) }
   claim @by_service.size == Service.all.size
   claim every service: Service {
     every number: Int {
@@ -108,17 +138,26 @@ spec fn offers(allocations: [Allocation], service: Service, number: Int) -> Bool
   }
 }
 
-// Some series of this service has the number.
+pub spec fn Plan.series(self) -> [Series] { @allocations.map(allocation => allocation.series) }
+
+// The number fits the pattern of some series of this service.
 pub spec fn Plan.offers(self, service: Service, number: Int) -> Bool {
-  offers(@allocations, service, number)
+  any series in @series() {
+    series.service == service and series.has(@dialing.country_code, number)
+  }
 }
 
 // Checks a plan, and keeps a copy of it. The series may come in any order.
 export fn Plan.new(dialing: Dialing, series: [Series]) -> Plan fails BadPlan {
+  claim if succeeds { result.dialing == dialing and result.series() == series }
+
   check_dialing(dialing)
 
   var allocations = List<Allocation>(), index_by_prefix = Map<Text, Size>()
   for index, row in series {
+    invariant allocations.map(allocation => allocation.series) == series[..index]
+    invariant every allocation in allocations { allocation.follows_pattern(dialing.country_code) }
+
     allocation = allocate(dialing, row, index)
     if index_by_prefix.has(allocation.prefix) { fail :inside_another(index) }
     index_by_prefix[allocation.prefix] = index
@@ -146,7 +185,16 @@ fn check_dialing(dialing: Dialing) fails BadPlan {
 }
 
 fn allocate(dialing: Dialing, series: Series, index: Size) -> Allocation fails BadPlan {
+  proved require is_country_code(dialing.country_code)
+
+  claim if succeeds {
+    result.series == series and result.follows_pattern(dialing.country_code)
+  }
+
   places = series.pattern.replace(" ", "")
+  proof removing_is_filtering(series.pattern, " ")
+  proof counts_one_byte(places, "x")
+  prove places == series.places()
   leading = places[..places.find_or_end('x')]
   if places.is_empty()
       or not is_digits(leading)
@@ -154,10 +202,17 @@ fn allocate(dialing: Dialing, series: Series, index: Size) -> Allocation fails B
     fail :bad_pattern(index)
   }
 
+  prove series.is_well_formed() by { xs_come_last(places) }
   whole = dialing.country_code + places
   if whole.size > max_digits { fail :too_long(index) }
   if may_look_international(dialing, leading) { fail :looks_international(index) }
 
+  spec prefix = dialing.country_code.bytes + leading.bytes
+  spec free = places.size - leading.size
+  prove whole == prefix + repeated_byte('x', free)
+  proof fills_xs(prefix, free, "0")
+  proof fills_xs(prefix, free, "9")
+  proof range_of_pattern(prefix, free)
   first = number_of(whole.replace("x", "0"))
   last = number_of(whole.replace("x", "9"))
   if last < first { panic("nines are larger than zeros") }
@@ -200,6 +255,8 @@ fn may_look_international(dialing: Dialing, leading: Str) -> Bool {
 
 // The caller has checked that these are a country code and more digits, at most 15 in all.
 pub fn number_of(digits: Str) -> Number {
+  claim result == value_of_digits(digits, 10)
+
   value = digits.parse_digits(10) else panic("a number has only digits")
   Number.of(value) else panic("a number has at most 15 digits")
 }

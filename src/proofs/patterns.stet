@@ -94,3 +94,75 @@ proof fn words_are_groups(text: [u8]) {
     }
   }
 }
+
+proof fn removing_is_filtering(text: [u8], part: [u8]) {
+  require part.size == 1
+  decreases text.size
+  claim text.replace(part, []) == text.filter(byte => byte != part[0])
+
+  if text.find_bytes(part) is some(at) {
+    prove text == text[..at] + part + text[at + 1..]
+    prove every i in 0..at { not appears_at(text, part, i) }
+    filter_all(text[..at], byte => byte != part[0])
+    removing_is_filtering(text[at + 1..], part)
+  } else {
+    prove every i in 0..text.size { not appears_at(text, part, i) }
+    filter_all(text, byte => byte != part[0])
+  }
+}
+
+proof fn xs_come_last(places: [u8]) {
+  spec leading = places.find_or_end('x')
+  claim (places.count_of('x') == places.size - leading)
+    == every at in leading..places.size { places[at] == 'x' }
+}
+
+proof fn fills_xs(prefix: [u8], free: Int, digit: [u8]) {
+  require free >= 0, digit.size == 1, not prefix.has('x')
+  claim (prefix + repeated_byte('x', free)).replace("x", digit)
+    == prefix + repeated_byte(digit[0], free)
+}
+
+// The numbers from all zeros to all nines are just those that fit the pattern.
+proof fn range_of_pattern(prefix: [u8], free: Int) {
+  require free >= 0, prefix.size > 0, prefix[0] != '0', every byte in prefix { byte.is_digit() }
+
+  spec first = value_of_digits(prefix + repeated_byte('0', free), 10)
+  spec last = value_of_digits(prefix + repeated_byte('9', free), 10)
+  claim first <= last
+  claim every number: Int {
+    (first <= number <= last)
+      == (number >= 0 and fits(decimal(number), prefix + repeated_byte('x', free)))
+  }
+
+  prove every number: Int {
+    (first <= number <= last)
+      == (number >= 0 and fits(decimal(number), prefix + repeated_byte('x', free)))
+  } by {
+    number_in_pattern(prefix, free, number)
+  }
+}
+
+proof fn number_in_pattern(prefix: [u8], free: Int, number: Int) {
+  require free >= 0, prefix.size > 0, prefix[0] != '0', every byte in prefix { byte.is_digit() }
+  decreases free
+
+  spec first = value_of_digits(prefix + repeated_byte('0', free), 10)
+  spec last = value_of_digits(prefix + repeated_byte('9', free), 10)
+  claim 1 <= first <= last
+  claim (first <= number <= last)
+    == (number >= 0 and fits(decimal(number), prefix + repeated_byte('x', free)))
+
+  if free == 0 {
+    one_decimal(prefix)
+    if number >= 0 { decimal_back(number) }
+  } else {
+    number_in_pattern(prefix, free - 1, number / 10)
+    prove (prefix + repeated_byte('0', free))[..prefix.size + free - 1]
+      == prefix + repeated_byte('0', free - 1)
+    prove (prefix + repeated_byte('9', free))[..prefix.size + free - 1]
+      == prefix + repeated_byte('9', free - 1)
+    prove (prefix + repeated_byte('x', free))[..prefix.size + free - 1]
+      == prefix + repeated_byte('x', free - 1)
+  }
+}

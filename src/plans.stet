@@ -25,8 +25,12 @@ pub data Dialing {
   international_prefix: Text,
 }
 
+pub spec fn are_digits(text: [u8]) -> Bool {
+  every byte in text { byte.is_digit() }
+}
+
 spec fn is_country_code(code: [u8]) -> Bool {
-  1 <= code.size <= 3 and code[0] != '0' and every byte in code { byte.is_digit() }
+  1 <= code.size <= 3 and code[0] != '0' and are_digits(code)
 }
 
 // One row of a plan.
@@ -76,6 +80,28 @@ pub spec fn Series.longest_shorthand(self) -> Int {
   if @groups().size >= 2 { @groups()[1..].sum() } else { @places().count_of('x') }
 }
 
+spec fn is_good_dialing(dialing: Dialing) -> Bool {
+  is_country_code(dialing.country_code)
+    and are_digits(dialing.trunk_prefix)
+    and are_digits(dialing.international_prefix)
+}
+
+spec fn is_good_series(dialing: Dialing, series: Series) -> Bool {
+  exit = dialing.international_prefix.bytes
+  dialed = dialing.trunk_prefix.bytes + series.leading()
+  series.is_well_formed()
+    and dialing.country_code.size + series.places().size <= 15
+    and (exit.size == 0 or not (exit.is_prefix_of(dialed) or dialed.is_prefix_of(exit)))
+}
+
+spec fn is_good_plan(dialing: Dialing, series: [Series]) -> Bool {
+  is_good_dialing(dialing)
+    and (every row in series { is_good_series(dialing, row) })
+    and every i, outer in series {
+      every j, inner in series { i == j or not outer.leading().is_prefix_of(inner.leading()) }
+    }
+}
+
 // What's wrong with a plan. A number in a case is the index of the series at fault.
 pub type BadPlan =
   | bad_country_code
@@ -107,10 +133,8 @@ pub data Allocation { series: Series, prefix: Text, national_length: Size, range
 
 // Its fields say just what its pattern does.
 pub spec fn Allocation.follows_pattern(self, country_code: [u8]) -> Bool {
-  @series.is_well_formed()
-    and @prefix == country_code + @series.leading()
+  @prefix == country_code + @series.leading()
     and @national_length == @series.places().size
-    and country_code.size + @national_length <= 15
     and every number: Int { @range.has(number) == @series.has(country_code, number) }
 }
 
@@ -122,7 +146,7 @@ pub type Plan {
   // Each service's numbers, joined, so that a range of any size is checked by one search.
   by_service: List<NumberSet>,
 }
-  claim is_country_code(@dialing.country_code)
+  claim is_good_plan(@dialing, @allocations.map(allocation => allocation.series))
   claim every allocation in @allocations { allocation.follows_pattern(@dialing.country_code) }
   claim @by_service.size == Service.all.size
   claim every service: Service {
@@ -130,7 +154,13 @@ pub type Plan {
       @by_service[Int(service)].has(number) == offers(@allocations, service, number)
     }
   }
-  claim every _, index in @index_by_prefix { index < @allocations.size }
+  claim is_index_of(@index_by_prefix, @allocations)
+
+spec fn is_index_of(index_by_prefix: Map<Text, Size>, allocations: [Allocation]) -> Bool {
+  (every prefix, index in index_by_prefix {
+    index < allocations.size and allocations[index].prefix == prefix
+  }) and every index, allocation in allocations { index_by_prefix.get(allocation.prefix) == index }
+}
 
 spec fn offers(allocations: [Allocation], service: Service, number: Int) -> Bool {
   any allocation in allocations {
@@ -147,8 +177,27 @@ pub spec fn Plan.offers(self, service: Service, number: Int) -> Bool {
   }
 }
 
+// No number is of two services, so one that may not be transferred can't pass as one that may.
+pub proof fn number_has_one_service(plan: Plan, number: Int, a: Service, b: Service) {
+  require plan.offers(a, number), plan.offers(b, number)
+  claim a == b
+
+  prove every series in plan.series() {
+    if series.has(plan.dialing.country_code, number) { plan.series_of(decimal(number)) == series }
+  } by {
+    fitting_digits_begin_in_series(plan, series, decimal(number))
+  }
+}
+
+// The series that these international digits begin in.
+pub spec fn Plan.series_of(self, digits: [u8]) -> Series? {
+  @series()
+    .first_where(series => (@dialing.country_code.bytes + series.leading()).is_prefix_of(digits))
+}
+
 // Checks a plan, and keeps a copy of it. The series may come in any order.
 export fn Plan.new(dialing: Dialing, series: [Series]) -> Plan fails BadPlan {
+  claim succeeds == is_good_plan(dialing, series)
   claim if succeeds { result.dialing == dialing and result.series() == series }
 
   check_dialing(dialing)
@@ -157,6 +206,8 @@ export fn Plan.new(dialing: Dialing, series: [Series]) -> Plan fails BadPlan {
   for index, row in series {
     invariant allocations.map(allocation => allocation.series) == series[..index]
     invariant every allocation in allocations { allocation.follows_pattern(dialing.country_code) }
+    invariant every done in series[..index] { is_good_series(dialing, done) }
+    invariant is_index_of(index_by_prefix, allocations)
 
     allocation = allocate(dialing, row, index)
     if index_by_prefix.has(allocation.prefix) { fail :inside_another(index) }
@@ -165,6 +216,12 @@ export fn Plan.new(dialing: Dialing, series: [Series]) -> Plan fails BadPlan {
   }
 
   for index, allocation in allocations {
+    invariant every j in 0..index {
+      every i, outer in allocations {
+        i == j or not outer.prefix.bytes.is_prefix_of(allocations[j].prefix)
+      }
+    }
+
     if find_index(index_by_prefix, allocation.prefix) != index { fail :inside_another(index) }
   }
 
@@ -175,6 +232,8 @@ export fn Plan.new(dialing: Dialing, series: [Series]) -> Plan fails BadPlan {
 pub fn is_digits(text: [u8]) -> Bool { text.all(byte => byte.is_digit()) }
 
 fn check_dialing(dialing: Dialing) fails BadPlan {
+  claim succeeds == is_good_dialing(dialing)
+
   code = dialing.country_code
   if not (1 <= code.size <= 3 and is_digits(code)) or code.starts_with("0") {
     fail :bad_country_code
@@ -187,6 +246,7 @@ fn check_dialing(dialing: Dialing) fails BadPlan {
 fn allocate(dialing: Dialing, series: Series, index: Size) -> Allocation fails BadPlan {
   proved require is_country_code(dialing.country_code)
 
+  claim succeeds == is_good_series(dialing, series)
   claim if succeeds {
     result.series == series and result.follows_pattern(dialing.country_code)
   }
@@ -194,6 +254,7 @@ fn allocate(dialing: Dialing, series: Series, index: Size) -> Allocation fails B
   places = series.pattern.replace(" ", "")
   proof removing_is_filtering(series.pattern, " ")
   proof counts_one_byte(places, "x")
+  proof xs_come_last(places)
   prove places == series.places()
   leading = places[..places.find_or_end('x')]
   if places.is_empty()
@@ -202,7 +263,6 @@ fn allocate(dialing: Dialing, series: Series, index: Size) -> Allocation fails B
     fail :bad_pattern(index)
   }
 
-  prove series.is_well_formed() by { xs_come_last(places) }
   whole = dialing.country_code + places
   if whole.size > max_digits { fail :too_long(index) }
   if may_look_international(dialing, leading) { fail :looks_international(index) }
@@ -270,15 +330,46 @@ fn numbers_of(allocations: [Allocation], service: Service) -> NumberSet {
 
 // Looks up the shortest prefix of `digits` that the index has.
 fn find_index(index_by_prefix: Map<Text, Size>, digits: Str) -> Size? {
-  for size in 1..=min(digits.size, max_digits) {
+  proved require every prefix, _ in index_by_prefix {
+    1 <= prefix.size <= 15 and are_digits(prefix)
+  }
+
+  claim if result is some(index) {
+    any prefix, at in index_by_prefix {
+      at == index
+        and prefix.bytes.is_prefix_of(digits)
+        and has_none_below(index_by_prefix, digits, prefix.size)
+    }
+  } else {
+    has_none_below(index_by_prefix, digits, digits.size + 1)
+  }
+
+  for size in 1..min(digits.size, max_digits) + 1 {
+    invariant has_none_below(index_by_prefix, digits, size)
+
+    prove digits[size - 1] >= 128 or digits.bytes.is_boundary(size)
     if index_by_prefix.get(digits.first_bytes(size)) is some(index) { return index }
   }
 
   none
 }
 
+// The index has no prefix of `digits` that's shorter than `size`.
+spec fn has_none_below(index_by_prefix: Map<Text, Size>, digits: [u8], size: Int) -> Bool {
+  every prefix, _ in index_by_prefix {
+    prefix.size >= size or not prefix.bytes.is_prefix_of(digits)
+  }
+}
+
 // Returns the series that these international digits begin in, however many of them there are.
 pub fn Plan.allocation_of(self, digits: Str) -> read Allocation? {
+  claim result?.series == @series_of(digits)
+  claim if result is some(allocation) {
+    is_good_series(@dialing, allocation.series)
+      and allocation.follows_pattern(@dialing.country_code)
+  }
+
+  proof only_one_series_begins(self, digits)
   @allocations[try find_index(@index_by_prefix, digits)]
 }
 

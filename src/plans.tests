@@ -96,4 +96,14 @@ test "a block has an x for each free digit" {
   expect plan.format_block(Block { prefix: 999_7, free_digits: 8 }) == "+999 7x xxx xxxx"
 }
 
-expect BadPlan.inside_another(0).explain() == "series 1 begins with the digits of another"
+fn explained(problem: BadPlan) -> Text { problem.explain() }
+
+test explained {
+  :bad_country_code         => "the country code has to be 1 to 3 digits, and can't begin with 0"
+  :bad_trunk_prefix         => "the trunk prefix has to be digits"
+  :bad_international_prefix => "the international prefix has to be digits"
+  :bad_pattern(1)           => "series 2 has to be digits and then x's, as in 20 xxx xxxx"
+  :too_long(2)              => "series 3 has over 15 digits with the country code"
+  :inside_another(0)        => "series 1 begins with the digits of another"
+  :looks_international(3)   => "series 4 would be dialed like an international number"
+}

@@ -166,3 +166,21 @@ proof fn number_in_pattern(prefix: [u8], free: Int, number: Int) {
       == prefix + repeated_byte('x', free - 1)
   }
 }
+
+proof fn only_one_series_begins(plan: Plan, digits: [u8]) {
+  claim every allocation in plan.allocations {
+    if allocation.prefix.bytes.is_prefix_of(digits) { plan.series_of(digits) == allocation.series }
+  }
+
+  claim plan.series_of(digits) is none
+    or any allocation in plan.allocations { allocation.prefix.bytes.is_prefix_of(digits) }
+}
+
+pub proof fn fitting_digits_begin_in_series(plan: Plan, series: Series, digits: [u8]) {
+  require plan.series().has(series), fits(digits, plan.dialing.country_code.bytes + series.places())
+  claim plan.series_of(digits) == series
+
+  prove (plan.dialing.country_code.bytes + series.leading()).is_prefix_of(digits)
+
+  only_one_series_begins(plan, digits)
+}

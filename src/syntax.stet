@@ -1,9 +1,22 @@
 // Takes one entry of a request apart, without looking at the plan.
 
-import ./plans { is_digits }
+part proofs/digits
+
+import ./plans { are_digits, is_digits }
 
 // A number, or a range's end. `digits` is its `text` without the punctuation.
-pub data Written { text: List<u8>, has_plus: Bool, digits: Text }
+pub type Written {
+  pub readonly text: List<u8>,
+  pub readonly has_plus: Bool,
+  pub readonly digits: Text,
+}
+  claim @digits == digits_in(@text) and @has_plus == @text.has('+')
+
+pub spec fn digits_in(text: [u8]) -> [u8] {
+  claim are_digits(result)
+
+  text.filter(byte => byte.is_digit())
+}
 
 // The size of each unbroken run of digits, so "(020) 555.0100" has 3, 3 and 4.
 pub spec fn groups_in(text: [u8]) -> [Int] {
@@ -37,8 +50,56 @@ pub fn Written.group_sizes(self) -> List<Size> {
 // A number, or a range if it has an `end`.
 pub data Span { start: Written, end: Written? }
 
+// The text in lower case, with plain spaces and dashes.
+spec fn tidied(text: [u8]) -> [u8] {
+  text.lower_ascii().replace("\u{a0}", " ").replace("\u{2013}", "-").replace("\u{2014}", "-")
+}
+
+// What comes before the first dash or "to", and what comes after it, if there is one.
+pub spec fn sides_of(text: [u8]) -> ([u8], [u8]?) {
+  (start, end) = tidied(text).replace("to", "-").cut('-')
+  (start.trim(), if end is some(after) { after.trim() } else { none })
+}
+
+// It has digits, their punctuation and perhaps one + in front of them, and it ends in a digit.
+pub spec fn is_readable(side: [u8]) -> Bool {
+  side.size > 0
+    and side[side.size - 1].is_digit()
+    and not side.contains("..")
+    and has_number_bytes(side)
+}
+
+spec fn has_number_bytes(side: [u8]) -> Bool {
+  every at, byte in side {
+    byte.is_digit()
+      or " .()".has(byte)
+      or (byte == '+' and every earlier in side[..at] { " .()".has(earlier) })
+  }
+}
+
+// It's a word for an extension, and then one run of digits.
+pub spec fn is_extension(text: [u8]) -> Bool {
+  extension_word(tidied(text)) is some(word) and is_one_run(tidied(text)[word.size..].trim())
+}
+
+// The longest word for an extension that the text begins with.
+spec fn extension_word(text: [u8]) -> [u8]? {
+  claim if result is some(word) { text.starts_with(word) and has_no_digit(word) }
+
+  if text.starts_with("extension") { return "extension".bytes }
+  if text.starts_with("ext.") { return "ext.".bytes }
+  if text.starts_with("ext") { return "ext".bytes }
+  if text.starts_with("x") or text.starts_with("#") { text[..1] } else { none }
+}
+
+spec fn is_one_run(text: [u8]) -> Bool { text.size > 0 and are_digits(text) }
+
 // Every word for an extension begins with one of these, and no number or range contains one.
-pub fn begins_extension(byte: u8) -> Bool { byte is 'x' | 'X' | 'e' | 'E' | '#' }
+pub fn begins_extension(byte: u8) -> Bool {
+  claim result == "xXeE#".has(byte)
+
+  byte is 'x' | 'X' | 'e' | 'E' | '#'
+}
 
 // Returns what comes before an entry's extension, which is all of it if there's none.
 pub fn before_extension(entry: [u8]) -> [u8] {
@@ -51,10 +112,25 @@ pub fn before_extension(entry: [u8]) -> [u8] {
 
 // Reads the digits of an extension such as "ext. 12".
 pub fn read_extension(text: [u8]) -> Text? {
+  claim (result is not none) == is_extension(text)
+  claim if result is some(digits) { digits.size > 0 and digits == digits_in(text) }
+
+  proof tidying_keeps_digits(text)
   lower = tidy(text)
-  for word in ["extension", "ext.", "ext", "x", "#"] {
+  for at, word in ["extension", "ext.", "ext", "x", "#"] {
+    invariant at <= 0 or not lower.starts_with("extension")
+    invariant at <= 1 or not lower.starts_with("ext.")
+    invariant at <= 2 or not lower.starts_with("ext")
+    invariant at <= 3 or not lower.starts_with("x")
+    invariant at <= 4 or not lower.starts_with("#")
+
     if lower.strip_prefix(word) is some(rest) {
       digits = rest.trim()
+      proof trimming_keeps_digits(rest)
+      prove extension_word(lower) == word.bytes
+      prove lower == word.bytes + rest
+      proof gap_in_front(word, rest)
+      prove if are_digits(digits) { digits_in(digits) == digits and is_utf8(digits) }
       return if not digits.is_empty() and is_digits(digits) { try digits.utf8() } else { none }
     }
   }
@@ -64,6 +140,11 @@ pub fn read_extension(text: [u8]) -> Text? {
 
 // Reads a number, or two with a dash or "to" between them.
 pub fn read_span(text: [u8]) -> Span? {
+  spec sides = sides_of(text)
+  claim (result is not none)
+    == (is_readable(sides.0) and (if sides.1 is some(end) { is_readable(end) }))
+  claim if result is some(span) { span.start.text == sides.0 and span.end?.text == sides.1 }
+
   plain = tidy(text).replace("to", "-")
   (start, end) = plain.cut('-')
   if end is some(after) {
@@ -73,14 +154,39 @@ pub fn read_span(text: [u8]) -> Span? {
   }
 }
 
+// No digit is lost, added or moved on the way, and no two groups are run together or split.
+pub proof fn sides_have_the_written_digits(text: [u8]) {
+  spec start = sides_of(text).0
+  spec end = sides_of(text).1 else []
+  claim digits_in(start) + digits_in(end) == digits_in(text)
+  claim groups_in(start) + groups_in(end) == groups_in(text)
+
+  tidying_keeps_digits(text)
+  replacing_keeps_digits(tidied(text), "to", "-")
+  plain = tidied(text).replace("to", "-")
+  if plain.find('-') is some(at) {
+    prove plain == plain[..at] + "-" + plain[at + 1..]
+    digits_around_gap(plain[..at], "-", plain[at + 1..])
+    trimming_keeps_digits(plain[..at])
+    trimming_keeps_digits(plain[at + 1..])
+  } else {
+    trimming_keeps_digits(plain)
+  }
+}
+
 // Word processors put in no-break spaces, en dashes and em dashes.
 fn tidy(text: [u8]) -> List<u8> {
+  claim result == tidied(text)
+
   lower = text.lower_ascii()
   if lower.is_ascii() { return lower }
   lower.replace("\u{a0}", " ").replace("\u{2013}", "-").replace("\u{2014}", "-")
 }
 
 fn read_written(text: [u8]) -> Written? {
+  claim (result is not none) == is_readable(text.trim())
+  claim if result is some(written) { written.text == text.trim() }
+
   trimmed = text.trim()
 
   // Digits in parentheses at the end, or after a tab or "..", may be an extension or a range's end.
@@ -88,7 +194,12 @@ fn read_written(text: [u8]) -> Written? {
   if not last.is_digit() or trimmed.contains("..") { return none }
 
   var has_plus = false, digits = ""
-  for byte in trimmed {
+  for at, byte in trimmed {
+    invariant digits == digits_in(trimmed[..at]) and has_plus == trimmed[..at].has('+')
+    invariant has_number_bytes(trimmed[..at])
+    invariant (digits.is_empty() and not has_plus)
+      == every earlier in trimmed[..at] { " .()".has(earlier) }
+
     match byte {
       '0'..='9' => digits.push(byte)
       '+' if digits.is_empty() and not has_plus => has_plus = true

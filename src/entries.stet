@@ -1,8 +1,11 @@
 // Works out which of a plan's numbers one entry of a request stands for.
 
+part proofs/shorthand
+
 import ./blocks { FreeDigits, block_size }
+import ./meaning { has_misgrouped_end }
 import ./numbers { Number, Range }
-import ./plans { Plan, Service }
+import ./plans { Plan, Service, are_digits }
 import ./syntax { Written }
 
 // What the registry knows about one transfer, apart from its text.
@@ -61,19 +64,9 @@ pub spec fn is_transferable(plan: Plan, terms: Terms, service: Service, range: R
   }
 }
 
-// The text is a good number and a shorthand end of several groups, which are neither the number's
-// last groups nor its pattern's.
-spec fn has_misgrouped_end(plan: Plan, terms: Terms, text: [u8]) -> Bool {
-  syntax.read_span(text) is some(span)
-    and span.end is some(end)
-    and read_number(plan, terms, span.start) returns (_, series)
-    and is_shorthand(end, series)
-    and end.group_sizes().size >= 2
-    and not span.start.group_sizes().ends_with(end.group_sizes())
-    and not series.group_sizes().ends_with(end.group_sizes())
-}
-
 pub fn read_entry(plan: Plan, terms: Terms, entry: [u8]) -> Listing fails Reason {
+  proved require are_digits(terms.area_code)
+
   claim if succeeds { is_transferable(plan, terms, result.service, result.range) }
 
   // The numbers are those of the text in front of the extension, whatever the extension is.
@@ -102,20 +95,41 @@ pub fn read_entry(plan: Plan, terms: Terms, entry: [u8]) -> Listing fails Reason
 
 // Returns a range, and the service of its first number.
 fn read_range(plan: Plan, terms: Terms, text: [u8]) -> (Range, Service) fails Reason {
+  proved require are_digits(terms.area_code)
+
+  spec ends = meaning.ends_in(plan, terms, text)
+  claim if ends is some(written) and written.first <= written.last {
+    succeeds
+      and result.0.first == written.first
+      and result.0.last == written.last
+      and result.1 == written.service
+  } else {
+    fails
+  }
+
+  claim (fails :ends_below_start) == (ends is some(written) and written.last < written.first)
   claim (fails :misgrouped_end) == has_misgrouped_end(plan, terms, text)
 
   span = syntax.read_span(text) else fail :unreadable
   (first, series) = read_number(plan, terms, span.start)
+  spec start = meaning.start_in(plan, terms, text)
+  prove start is some(number)
+    and number.series == series
+    and first == value_of_digits(number.digits, 10)
   end = span.end else return (Range { first, last: first }, series.service)
 
   if is_shorthand(end, series) {
+    prove meaning.shorthand_in(plan, terms, text) == end.digits.bytes
     if not lines_up(end, span.start, series) { fail :misgrouped_end }
+    prove not has_misgrouped_end(plan, terms, text)
+    proof writing_over_last_digits(start?.digits else [], end.digits)
     count = FreeDigits.of(end.digits.size) else panic("a pattern has at most 14 digits")
     ending = end.digits.parse_digits(10) else panic("an end has only digits")
     if ending >= block_size(count) { panic("an end is below 10 to the power of its size") }
     return (expand_shorthand(first, ending, count), series.service)
   }
 
+  prove meaning.shorthand_in(plan, terms, text) is none
   (last, _) = read_number(plan, terms, end)
   if last < first { fail :ends_below_start }
   (Range { first, last }, series.service)
@@ -153,6 +167,22 @@ fn expand_shorthand(first: Number, ending: Int, count: FreeDigits) -> Range fail
 }
 
 fn read_number(plan: Plan, terms: Terms, written: Written) -> (Number, plans.Series) fails Reason {
+  proved require are_digits(terms.area_code)
+
+  spec dialed = meaning.number_in(plan, terms, written.text)
+  claim succeeds == (dialed is not none)
+  claim if succeeds and dialed is some(number) {
+    result.0 == value_of_digits(number.digits, 10) and result.1 == number.series
+  }
+
+  claim if succeeds and dialed is some(number) {
+    result.1.is_well_formed()
+      and are_digits(number.digits)
+      and result.1.longest_shorthand() < number.digits.size <= 15
+  }
+
+  claim not (fails :ends_below_start or fails :misgrouped_end)
+
   national = national_digits(plan, terms, written)
   code = plan.dialing.country_code
   digits = code + national
@@ -161,11 +191,19 @@ fn read_number(plan: Plan, terms: Terms, written: Written) -> (Number, plans.Ser
     fail :wrong_length(WrongLength { found: national.size, expected: allocation.national_length })
   }
 
+  proof plans.shorthand_fits_in_pattern(allocation.series)
   (plans.number_of(digits), allocation.series)
 }
 
 // Returns a number's digits from its area code on, in whichever form it was written.
 fn national_digits(plan: Plan, terms: Terms, written: Written) -> Text fails Reason {
+  spec digits = meaning.international_digits(plan, terms, written.text)
+  claim if succeeds {
+    digits == plan.dialing.country_code.bytes + result.bytes
+  } else {
+    digits is none
+  }
+
   dialing = plan.dialing
   if written.has_plus { return without_country_code(plan, written.digits) }
   if not dialing.international_prefix.is_empty()
@@ -180,6 +218,11 @@ fn national_digits(plan: Plan, terms: Terms, written: Written) -> Text fails Rea
 }
 
 fn without_country_code(plan: Plan, digits: Str) -> Text fails Reason {
+  proved require are_digits(digits)
+
+  spec kept = meaning.from_abroad(plan, digits)
+  claim if succeeds { kept == plan.dialing.country_code.bytes + result.bytes } else { kept is none }
+
   national = digits.strip_prefix(plan.dialing.country_code) else fail :other_country
   if plan.allocation_of(digits) is not none { return national }
 

@@ -184,3 +184,9 @@ pub proof fn fitting_digits_begin_in_series(plan: Plan, series: Series, digits: 
 
   only_one_series_begins(plan, digits)
 }
+
+pub proof fn shorthand_fits_in_pattern(series: Series) {
+  claim series.longest_shorthand() <= series.places().size
+
+  groups_hold_all_but_spaces(series.pattern)
+}

@@ -1,0 +1,97 @@
+// What an entry means, in terms of its text and the plan's patterns. This is for claims alone. It
+// calls none of the code that reads an entry, so that a slip there can't change it too.
+
+import ./entries { Terms }
+import ./plans { Plan, Series, Service }
+import ./syntax { digits_in, groups_in, is_readable, sides_of }
+
+// The ends of a range as they were written, in either order, and the service of the first.
+pub spec data Ends { first: Int, last: Int, service: Service }
+
+// The text is an entry without its extension. A single number is both ends.
+pub spec fn ends_in(plan: Plan, terms: Terms, text: [u8]) -> Ends? {
+  start = try start_in(plan, terms, text)
+  last = try last_digits(plan, terms, text, start)
+  Ends {
+    first: value_of_digits(start.digits, 10),
+    last: value_of_digits(last, 10),
+    service: start.series.service,
+  }
+}
+
+// The number that the text begins with, if all of the text can be read.
+pub spec fn start_in(plan: Plan, terms: Terms, text: [u8]) -> Dialed? {
+  (start, end) = sides_of(text)
+  if not is_readable(start) or (end is some(side) and not is_readable(side)) { return none }
+  number_in(plan, terms, start)
+}
+
+// A shorthand end is written over the start's last digits, with no arithmetic that could carry.
+spec fn last_digits(plan: Plan, terms: Terms, text: [u8], start: Dialed) -> [u8]? {
+  end = sides_of(text).1 else return start.digits
+  if has_misgrouped_end(plan, terms, text) { return none }
+  ending = shorthand_in(plan, terms, text) else return (try number_in(plan, terms, end)).digits
+  start.digits[..max(start.digits.size - ending.size, 0)] + ending
+}
+
+// The digits of the text's end, if that's shorthand and follows a good number.
+pub spec fn shorthand_in(plan: Plan, terms: Terms, text: [u8]) -> [u8]? {
+  series = (try start_in(plan, terms, text)).series
+  end = try sides_of(text).1
+  if not end.has('+') and digits_in(end).size <= series.longest_shorthand() {
+    digits_in(end)
+  } else {
+    none
+  }
+}
+
+// The text is a good number and a shorthand end of several groups, which are neither the number's
+// last groups nor its pattern's.
+pub spec fn has_misgrouped_end(plan: Plan, terms: Terms, text: [u8]) -> Bool {
+  (start, after) = sides_of(text)
+  shorthand_in(plan, terms, text) is not none
+    and after is some(end)
+    and start_in(plan, terms, text) is some(number)
+    and groups_in(end).size >= 2
+    and not are_last_of(groups_in(end), groups_in(start))
+    and not are_last_of(groups_in(end), number.series.groups())
+}
+
+spec fn are_last_of(sizes: [Int], all: [Int]) -> Bool {
+  sizes.size <= all.size and all[all.size - sizes.size..] == sizes
+}
+
+// A number's international digits, and the series whose pattern they fit.
+pub spec data Dialed { digits: [u8], series: Series }
+
+// The number that's written in full, in any of its forms, if the plan has it.
+pub spec fn number_in(plan: Plan, terms: Terms, side: [u8]) -> Dialed? {
+  digits = try international_digits(plan, terms, side)
+  series = try plan.series_of(digits)
+  if digits.size != plan.dialing.country_code.size + series.places().size { return none }
+  Dialed { digits, series }
+}
+
+// It's none for another country's number, and for a local one if there's no area code.
+pub spec fn international_digits(plan: Plan, terms: Terms, side: [u8]) -> [u8]? {
+  digits = digits_in(side)
+  code = plan.dialing.country_code.bytes
+  trunk = plan.dialing.trunk_prefix.bytes
+  exit = plan.dialing.international_prefix.bytes
+  if side.has('+') { return from_abroad(plan, digits) }
+  if exit.size > 0 and digits.starts_with(exit) { return from_abroad(plan, digits[exit.size..]) }
+  if digits.starts_with(trunk) { return code + digits[trunk.size..] }
+  if terms.area_code.size > 0 { code + terms.area_code.bytes + digits } else { none }
+}
+
+// A trunk prefix after the country code is dropped, unless the digits begin a series as they stand.
+pub spec fn from_abroad(plan: Plan, digits: [u8]) -> [u8]? {
+  code = plan.dialing.country_code.bytes
+  trunk = plan.dialing.trunk_prefix.bytes
+  if not digits.starts_with(code) { return none }
+  if plan.series_of(digits) is none and digits[code.size..].starts_with(trunk) {
+    return code + digits[code.size + trunk.size..]
+  }
+
+  digits
+}

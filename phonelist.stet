@@ -5,8 +5,10 @@ must only panic explicitly
 
 import ./src/blocks { Block }
 import ./src/entries { Terms }
+import ./src/meaning
 import ./src/numbers { NumberSet, Range }
 import ./src/overlaps { Overlap }
+import ./src/places { find_entries }
 import ./src/plans { Plan }
 import ./src/report
 import ./src/requests { Entry, Refusal }
@@ -37,6 +39,36 @@ export fn read_request(plan: Plan, terms: Terms, text: [u8]) -> Transfer fails R
   }
 
   claim if requests.read_entries(plan, terms, text) succeeds { succeeds }
+
+  // Each has the numbers that are written there, and its extension is kept apart from them.
+  claim if succeeds {
+    result.entries.map(entry => entry.place) == find_entries(text)
+      and every entry in result.entries { entry.is_as_written(plan, terms, text) }
+  }
+
+  // A shorthand range never rolls over. If it ends below its start, the request is refused.
+  claim if succeeds {
+    every entry in result.entries {
+      meaning.never_rolls_over(plan, terms, entry.place.bytes_in(text), entry.range)
+    }
+  }
+
+  claim every place in find_entries(text) {
+    if meaning.has_falling_shorthand(plan, terms, place.bytes_in(text)) { fails }
+  }
+
+  // A request is accepted just if all of it is good.
+  claim succeeds
+    == (requests.has_good_area_code(plan, terms)
+      and find_entries(text).size > 0
+      and every place in find_entries(text) {
+        meaning.is_good_entry(plan, terms, place.bytes_in(text))
+      })
+
+  claim if fails :bad_entries(problems) {
+    problems.map(problem => problem.place)
+      == requests.bad_places(plan, terms, text, find_entries(text))
+  }
 
   // The ranges and the blocks have just the numbers that were listed, each of them once.
   claim if succeeds {

@@ -67,7 +67,20 @@ pub spec fn is_transferable(plan: Plan, terms: Terms, service: Service, range: R
 pub fn read_entry(plan: Plan, terms: Terms, entry: [u8]) -> Listing fails Reason {
   proved require are_digits(terms.area_code)
 
+  claim succeeds == meaning.is_good_entry(plan, terms, entry)
+  claim if succeeds {
+    meaning.asks_for(plan, terms, entry, result.range, result.service)
+  }
+
+  claim if succeeds {
+    result.extension == syntax.digits_in(meaning.extension_part(entry))
+  }
+
   claim if succeeds { is_transferable(plan, terms, result.service, result.range) }
+
+  // A shorthand range never rolls over, and is refused if it would have to.
+  claim if succeeds { meaning.never_rolls_over(plan, terms, entry, result.range) }
+  claim if meaning.has_falling_shorthand(plan, terms, entry) { fails }
 
   // The numbers are those of the text in front of the extension, whatever the extension is.
   claim if succeeds {
@@ -81,6 +94,7 @@ pub fn read_entry(plan: Plan, terms: Terms, entry: [u8]) -> Listing fails Reason
   }
 
   numbers = syntax.before_extension(entry)
+  prove numbers == meaning.numbers_part(entry)
   var extension = ""
   if numbers.size < entry.size {
     extension = syntax.read_extension(entry[numbers.size..]) else fail :unreadable
@@ -105,6 +119,16 @@ fn read_range(plan: Plan, terms: Terms, text: [u8]) -> (Range, Service) fails Re
       and result.1 == written.service
   } else {
     fails
+  }
+
+  claim if succeeds and meaning.shorthand_in(plan, terms, text) is some(ending) {
+    result.0.last % pow10(ending.size) == value_of_digits(ending, 10)
+      and value_of_digits(ending, 10) >= result.0.first % pow10(ending.size)
+      and every number: Int {
+        if result.0.has(number) {
+          number / pow10(ending.size) == result.0.first / pow10(ending.size)
+        }
+      }
   }
 
   claim (fails :ends_below_start) == (ends is some(written) and written.last < written.first)

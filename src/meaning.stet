@@ -2,8 +2,60 @@
 // calls none of the code that reads an entry, so that a slip there can't change it too.
 
 import ./entries { Terms }
+import ./numbers { Range }
 import ./plans { Plan, Series, Service }
 import ./syntax { digits_in, groups_in, is_readable, sides_of }
+
+// An entry's text in front of its extension, and the extension, which may be empty.
+pub spec fn numbers_part(entry: [u8]) -> [u8] {
+  claim result.size <= entry.size
+
+  entry[..entry.find_where(byte => "xXeE#".has(byte)) else entry.size]
+}
+
+pub spec fn extension_part(entry: [u8]) -> [u8] { entry[numbers_part(entry).size..] }
+
+pub spec fn is_good_entry(plan: Plan, terms: Terms, entry: [u8]) -> Bool {
+  extension = extension_part(entry)
+  ends_in(plan, terms, numbers_part(entry)) is some(ends)
+    and ends.first <= ends.last
+    and (extension.size == 0 or (syntax.is_extension(extension) and ends.first == ends.last))
+    and terms.services.has(ends.service)
+    and every number: Int {
+      if ends.first <= number <= ends.last { plan.offers(ends.service, number) }
+    }
+}
+
+// The range and the service are those of the entry's numbers, whatever its extension is.
+pub spec fn asks_for(
+  plan: Plan,
+  terms: Terms,
+  entry: [u8],
+  range: Range,
+  service: Service,
+) -> Bool {
+  ends_in(plan, terms, numbers_part(entry)) is some(ends)
+    and range.first == ends.first
+    and range.last == ends.last
+    and service == ends.service
+}
+
+// If the entry has a shorthand end, the range ends in it, and the digits that weren't written again
+// are the same throughout.
+pub spec fn never_rolls_over(plan: Plan, terms: Terms, entry: [u8], range: Range) -> Bool {
+  ending = shorthand_in(plan, terms, numbers_part(entry)) else return true
+  unit = pow10(ending.size)
+  range.last % unit == value_of_digits(ending, 10) and every number: Int {
+    if range.has(number) { number / unit == range.first / unit }
+  }
+}
+
+// The entry has a shorthand end that's below the digits that it would replace.
+pub spec fn has_falling_shorthand(plan: Plan, terms: Terms, entry: [u8]) -> Bool {
+  start_in(plan, terms, numbers_part(entry)) is some(start)
+    and shorthand_in(plan, terms, numbers_part(entry)) is some(ending)
+    and value_of_digits(ending, 10) < value_of_digits(start.digits, 10) % pow10(ending.size)
+}
 
 // The ends of a range as they were written, in either order, and the service of the first.
 pub spec data Ends { first: Int, last: Int, service: Service }

@@ -6,6 +6,10 @@ pub data Place { line: Size, column: Size, offset: Size, size: Size }
 
 pub spec fn Place.has(self, at: Int) -> Bool { @offset <= at < @offset + @size }
 
+pub spec fn Place.bytes_in(self, text: [u8]) -> [u8] {
+  if @offset + @size <= text.size { text[@offset..@offset + @size] } else { [] }
+}
+
 pub fn is_separator(byte: u8) -> Bool {
   claim result == "\n,;".has(byte)
 

@@ -1,9 +1,11 @@
 // Reads all of a request's entries, or says which are wrong.
 
 import ./entries { Reason, Terms, is_transferable, read_entry }
+import ./meaning
 import ./numbers { Range }
 import ./places { Place, find_entries }
 import ./plans { Plan, Service }
+import ./syntax
 
 // A number or a range, as the request lists it.
 pub data Entry {
@@ -12,6 +14,13 @@ pub data Entry {
   service: Service,
   // The digits of the extension that followed the number. It's empty if there was none.
   extension: Text,
+}
+
+// Its numbers, service and extension are those that are written at its place.
+pub spec fn Entry.is_as_written(self, plan: Plan, terms: Terms, text: [u8]) -> Bool {
+  written = @place.bytes_in(text)
+  meaning.asks_for(plan, terms, written, @range, @service)
+    and @extension == syntax.digits_in(meaning.extension_part(written))
 }
 
 pub data Problem { place: Place, reason: Reason }
@@ -42,6 +51,15 @@ export fn Refusal.explain(self) -> Text {
   }
 }
 
+pub spec fn has_good_area_code(plan: Plan, terms: Terms) -> Bool {
+  plans.are_digits(terms.area_code)
+    and (terms.area_code.size == 0 or plan.dialing.trunk_prefix.size > 0)
+}
+
+pub spec fn bad_places(plan: Plan, terms: Terms, text: [u8], places: [Place]) -> [Place] {
+  places.filter(place => not meaning.is_good_entry(plan, terms, place.bytes_in(text)))
+}
+
 pub fn read_entries(plan: Plan, terms: Terms, text: [u8]) -> List<Entry> fails Refusal {
   // Nothing is skipped: each place has its entry, with the numbers that are written there.
   claim if succeeds { result.map(entry => entry.place) == find_entries(text) }
@@ -56,6 +74,35 @@ pub fn read_entries(plan: Plan, terms: Terms, text: [u8]) -> List<Entry> fails R
     every entry in result { is_transferable(plan, terms, entry.service, entry.range) }
   }
 
+  claim if succeeds {
+    every entry in result { entry.is_as_written(plan, terms, text) }
+  }
+
+  claim if succeeds {
+    every entry in result {
+      meaning.never_rolls_over(plan, terms, entry.place.bytes_in(text), entry.range)
+    }
+  }
+
+  claim if succeeds {
+    every entry in result {
+      not meaning.has_falling_shorthand(plan, terms, entry.place.bytes_in(text))
+    }
+  }
+
+  // A request is refused just when something is wrong with it, and each bad entry is pointed out.
+  spec bad = bad_places(plan, terms, text, find_entries(text))
+  claim (fails :bad_area_code) == not has_good_area_code(plan, terms)
+  claim if has_good_area_code(plan, terms) {
+    if find_entries(text).size == 0 {
+      fails :no_entries
+    } else if bad.size == 0 {
+      succeeds
+    } else {
+      fails :bad_entries(problems) and problems.map(problem => problem.place) == bad
+    }
+  }
+
   if not is_usable(terms.area_code, plan) { fail :bad_area_code }
   found = find_entries(text)
   if found.is_empty() { fail :no_entries }
@@ -63,6 +110,12 @@ pub fn read_entries(plan: Plan, terms: Terms, text: [u8]) -> List<Entry> fails R
   var accepted = List<Entry>(), problems = List<Problem>()
   for at, place in found {
     invariant if problems.is_empty() { accepted.map(entry => entry.place) == found[..at] }
+    invariant problems.map(problem => problem.place) == bad_places(plan, terms, text, found[..at])
+    invariant every entry in accepted {
+      entry.is_as_written(plan, terms, text)
+        and meaning.never_rolls_over(plan, terms, entry.place.bytes_in(text), entry.range)
+        and not meaning.has_falling_shorthand(plan, terms, entry.place.bytes_in(text))
+    }
 
     listing = read_entry(plan, terms, written_at(text, place)) catch reason {
       problems.push(Problem { place, reason })

@@ -20,7 +20,7 @@ proof fn writing_over_last_digits(start: [u8], ending: [u8]) {
 
   spec first = value_of_digits(start, 10)
   spec unit = block_size(ending.size)
-  claim value_of_digits(ending, 10) < unit
+  claim unit == pow10(ending.size) and value_of_digits(ending, 10) < unit
   claim value_of_digits(start[..start.size - ending.size] + ending, 10)
     == first - first % unit + value_of_digits(ending, 10)
 

@@ -33,6 +33,9 @@ spec fn Transfer.lists(self, number: Int) -> Bool {
 
 // Reads a request. Its text may be any bytes, and nothing in the result points into it.
 export fn read_request(plan: Plan, terms: Terms, text: [u8]) -> Transfer fails Refusal {
+  claim never panics
+  claim terminates
+
   // There's an entry for each one in the text.
   claim if succeeds {
     requests.read_entries(plan, terms, text) returns read and read == result.entries

@@ -133,6 +133,7 @@ fn read_range(plan: Plan, terms: Terms, text: [u8]) -> (Range, Service) fails Re
 
   claim (fails :ends_below_start) == (ends is some(written) and written.last < written.first)
   claim (fails :misgrouped_end) == has_misgrouped_end(plan, terms, text)
+  claim never panics
 
   span = syntax.read_span(text) else fail :unreadable
   (first, series) = read_number(plan, terms, span.start)
@@ -148,6 +149,7 @@ fn read_range(plan: Plan, terms: Terms, text: [u8]) -> (Range, Service) fails Re
     prove not has_misgrouped_end(plan, terms, text)
     proof writing_over_last_digits(start?.digits else [], end.digits)
     count = FreeDigits.of(end.digits.size) else panic("a pattern has at most 14 digits")
+    prove end.digits.bytes.has(end.text[end.text.size - 1])
     ending = end.digits.parse_digits(10) else panic("an end has only digits")
     if ending >= block_size(count) { panic("an end is below 10 to the power of its size") }
     return (expand_shorthand(first, ending, count), series.service)

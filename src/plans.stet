@@ -197,6 +197,8 @@ pub spec fn Plan.series_of(self, digits: [u8]) -> Series? {
 
 // Checks a plan, and keeps a copy of it. The series may come in any order.
 export fn Plan.new(dialing: Dialing, series: [Series]) -> Plan fails BadPlan {
+  claim never panics
+  claim terminates
   claim succeeds == is_good_plan(dialing, series)
   claim if succeeds { result.dialing == dialing and result.series() == series }
 
@@ -313,10 +315,15 @@ fn may_look_international(dialing: Dialing, leading: Str) -> Bool {
   not exit.is_empty() and (dialed.starts_with(exit) or exit.starts_with(dialed))
 }
 
-// The caller has checked that these are a country code and more digits, at most 15 in all.
+// Reads a country code and more digits, at most 15 in all.
 pub fn number_of(digits: Str) -> Number {
-  claim result == value_of_digits(digits, 10)
+  proved require are_digits(digits) and 1 <= digits.size <= 15 and digits[0] != '0'
 
+  claim result == value_of_digits(digits, 10)
+  claim never panics
+
+  proof value_fits_its_digits(digits)
+  proof pow10_grows(digits.size, 15)
   value = digits.parse_digits(10) else panic("a number has only digits")
   Number.of(value) else panic("a number has at most 15 digits")
 }

@@ -96,6 +96,11 @@ test "a block has an x for each free digit" {
   expect plan.format_block(Block { prefix: 999_7, free_digits: 8 }) == "+999 7x xxx xxxx"
 }
 
+test "a block that's wider than the country code isn't written as one of the country's" {
+  plan = Plan.new(dialing("90", "", ""), [series("0xx")])
+  expect plan.format_block(Block { prefix: 9, free_digits: 2 }) == "+9xx"
+}
+
 fn explained(problem: BadPlan) -> Text { problem.explain() }
 
 test explained {

@@ -195,3 +195,23 @@ proof fn value_fits_its_digits(digits: [u8]) {
   require are_digits(digits), digits.size > 0, digits[0] != '0'
   claim 1 <= value_of_digits(digits, 10) < pow10(digits.size)
 }
+
+spec fn total_size(words: [[u8]]) -> Int {
+  claim result >= 0
+
+  if words.size == 0 { 0 } else { words[0].size + total_size(words[1..]) }
+}
+
+proof fn total_size_is_sum(words: [[u8]]) {
+  claim total_size(words) == words.map(word => word.size).sum()
+}
+
+proof fn words_hold_all_places(series: Series) {
+  require series.is_well_formed()
+  claim total_size(series.pattern.bytes.word_list()) == series.places().size
+
+  only_plain_spaces(series)
+  words_are_groups(series.pattern)
+  groups_hold_all_but_spaces(series.pattern)
+  total_size_is_sum(series.pattern.bytes.word_list())
+}

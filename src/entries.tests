@@ -128,6 +128,32 @@ test "a misgrouped end comes before every other reason" {
   expect read_entry(plan, sample_terms(), "599 9999-6000 000") fails :misgrouped_end
 }
 
+test "an unreadable entry is refused for that, whatever else is wrong with it" {
+  start = each("020 555 0100", "+998 20 555 0100", "022 555 0100", "555 010", "0900 123 456")
+  rest = each("/1", "-", "-49-50", "-4/9 x12", " x", "-00 49 x1-2", " to 022 555 0100 ext")
+  expect refusal_of(start + rest) == :unreadable
+}
+
+test "a bad start is refused for that, whatever follows it" {
+  rest = each("", "-99", "-00", "-49 12", " to +1 555 0100", " to 021 555", " x12", "-99 x12")
+  expect refusal_of("+998 20 555 0150" + rest) == :other_country
+  expect refusal_of("022 555 0150" + rest) == :not_in_plan
+  expect refusal_of("020 555 150" + rest) == wrong_length(8, 9)
+  terms = Terms { ..sample_terms(), area_code: "" }
+  expect read_entry(sample_plan(), terms, "555 0150" + rest) fails :needs_area_code
+}
+
+test "a range's whole end is refused as a start would be" {
+  expect refusal_of("020 555 0100 to +998 20 555 0149") == :other_country
+  expect refusal_of("020 555 0100 to 022 555 0149") == :not_in_plan
+  expect refusal_of("020 555 0100 to +49") == :other_country
+}
+
+test "terms that allow no services refuse every entry" {
+  terms = Terms { ..sample_terms(), services: [] }
+  expect read_entry(sample_plan(), terms, "555 0100") fails :service_not_allowed(:geographic)
+}
+
 test "an extension is kept beside its number" (extension: u32) {
   word = each("x", " X ", " ext. ", "ext", " Extension ", "#")
   listing = read_entry(sample_plan(), sample_terms(), "555 0100{word}{extension}")

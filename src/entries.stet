@@ -146,10 +146,8 @@ fn read_range(plan: Plan, terms: Terms, text: [u8]) -> (Range, Service) fails Re
   if is_shorthand(end, series) {
     prove meaning.shorthand_in(plan, terms, text) == end.digits.bytes
     if not lines_up(end, span.start, series) { fail :misgrouped_end }
-    prove not has_misgrouped_end(plan, terms, text)
     proof writing_over_last_digits(start?.digits else [], end.digits)
     count = FreeDigits.of(end.digits.size) else panic("a pattern has at most 14 digits")
-    prove end.digits.bytes.has(end.text[end.text.size - 1])
     ending = end.digits.parse_digits(10) else panic("an end has only digits")
     if ending >= block_size(count) { panic("an end is below 10 to the power of its size") }
     return (expand_shorthand(first, ending, count), series.service)

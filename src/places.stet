@@ -79,13 +79,8 @@ pub fn find_entries(text: [u8]) -> List<Place> {
   var line_start = at
   while at < text.size {
     invariant is_at(text, at, line, at - line_start + 1)
-    invariant every place in places { is_at(text, place.offset, place.line, place.column) }
-    invariant every place in places {
-      place.offset + place.size <= at
-        and is_one_entry(text[place.offset..place.offset + place.size])
-    }
 
-    invariant are_separated(places, text)
+    // Whatever comes next is past a separator from each place so far.
     invariant every place in places {
       every next in at..text.size {
         if not is_blank(text[next]) {

@@ -273,7 +273,6 @@ fn allocate(dialing: Dialing, series: Series, index: Size) -> Allocation fails B
 
   spec prefix = dialing.country_code.bytes + leading.bytes
   spec free = places.size - leading.size
-  prove whole == prefix + repeated_byte('x', free)
   proof fills_xs(prefix, free, "0")
   proof fills_xs(prefix, free, "9")
   proof range_of_pattern(prefix, free)
@@ -291,7 +290,6 @@ fn allocate(dialing: Dialing, series: Series, index: Size) -> Allocation fails B
 // How many digits follow the area code, or if the pattern shows none, how many are free.
 pub fn Series.subscriber_digits(self) -> Int {
   claim if @is_well_formed() { result == @longest_shorthand() } by {
-    only_plain_spaces(self)
     trimming_keeps_groups(@pattern)
     groups_after_first(@pattern.trim())
     counts_one_byte(@pattern, "x")
@@ -303,10 +301,7 @@ pub fn Series.subscriber_digits(self) -> Int {
 
 // The size of each of the pattern's groups, so "20 xxx xxxx" has 2, 3 and 4.
 pub fn Series.group_sizes(self) -> List<Size> {
-  claim if @is_well_formed() { result == @groups() } by {
-    only_plain_spaces(self)
-    words_are_groups(@pattern)
-  }
+  claim if @is_well_formed() { result == @groups() } by { words_are_groups(@pattern) }
 
   @pattern.words().map(group => group.size)
 }
@@ -325,7 +320,6 @@ pub fn number_of(digits: Str) -> Number {
   claim never panics
 
   proof value_fits_its_digits(digits)
-  proof pow10_grows(digits.size, 15)
   value = digits.parse_digits(10) else panic("a number has only digits")
   Number.of(value) else panic("a number has at most 15 digits")
 }
@@ -356,7 +350,6 @@ fn find_index(index_by_prefix: Map<Text, Size>, digits: Str) -> Size? {
   for size in 1..min(digits.size, max_digits) + 1 {
     invariant has_none_below(index_by_prefix, digits, size)
 
-    prove digits[size - 1] >= 128 or digits.bytes.is_boundary(size)
     if index_by_prefix.get(digits.first_bytes(size)) is some(index) { return index }
   }
 
@@ -422,14 +415,11 @@ export fn Plan.format_block(self, block: Block) -> Text {
     invariant every byte in rest.bytes { byte.is_digit() or byte == 'x' }
 
     written = rest.first_bytes(group.size)
-    spec before = text
     spec left = rest
     text.add(" {written}")
     rest = rest.trim_prefix(written)
     prove left == written + rest
     prove without_spaces(written) == written
-    prove text == before + " " + written
-    prove without_spaces(text) == without_spaces(before) + written
   }
 
   text

@@ -127,7 +127,6 @@ pub fn read_extension(text: [u8]) -> Text? {
     if lower.strip_prefix(word) is some(rest) {
       digits = rest.trim()
       proof trimming_keeps_digits(rest)
-      prove extension_word(lower) == word.bytes
       prove lower == word.bytes + rest
       proof gap_in_front(word, rest)
       prove if are_digits(digits) { digits_in(digits) == digits and is_utf8(digits) }
@@ -195,6 +194,7 @@ fn read_written(text: [u8]) -> Written? {
 
   var has_plus = false, digits = ""
   for at, byte in trimmed {
+    // So far, it has kept every digit and nothing else.
     invariant digits == digits_in(trimmed[..at]) and has_plus == trimmed[..at].has('+')
     invariant has_number_bytes(trimmed[..at])
     invariant (digits.is_empty() and not has_plus)

@@ -28,7 +28,6 @@ proof fn gap_in_front(gap: [u8], after: [u8]) {
 
   if gap.size > 0 {
     prove gap + after == [gap[0]] + (gap[1..] + after)
-    groups_around_byte([], gap[0], gap[1..] + after)
     gap_in_front(gap[1..], after)
   }
 }
@@ -51,7 +50,6 @@ proof fn replacing_keeps_digits(text: [u8], part: [u8], by: [u8]) {
 
   if text.find_bytes(part) is some(at) {
     rest = text[at + part.size..]
-    prove text == text[..at] + part + rest
     replacing_keeps_digits(rest, part, by)
     digits_around_gap(text[..at], part, rest)
     digits_around_gap(text[..at], by, rest.replace(part, by))
@@ -64,13 +62,10 @@ proof fn lowering_keeps_digits(text: [u8]) {
 
   if text.find_where(byte => not byte.is_digit()) is some(at) {
     rest = text[at + 1..]
-    prove text == text[..at] + [text[at]] + rest
     prove text.lower_ascii() == text[..at] + [text[at].lower_ascii()] + rest.lower_ascii()
     lowering_keeps_digits(rest)
     digits_around_gap(text[..at], [text[at]], rest)
     digits_around_gap(text[..at], [text[at].lower_ascii()], rest.lower_ascii())
-  } else {
-    prove text.lower_ascii() == text
   }
 }
 
@@ -78,6 +73,8 @@ proof fn tidying_keeps_digits(text: [u8]) {
   claim have_same_digits(tidied(text), text)
 
   lowering_keeps_digits(text)
+
+  // Each replacement puts one gap in place of another.
   spaced = text.lower_ascii().replace("\u{a0}", " ")
   replacing_keeps_digits(text.lower_ascii(), "\u{a0}", " ")
   replacing_keeps_digits(spaced, "\u{2013}", "-")

@@ -22,8 +22,6 @@ proof fn groups_around_space(text: [u8], at: Int) {
     == sizes_between_spaces(text[..at]) + sizes_between_spaces(text[at + 1..])
 
   prove text == text[..at] + [' '] + text[at + 1..]
-
-  parts_join(text[..at], ' ', text[at + 1..])
 }
 
 proof fn groups_hold_all_but_spaces(text: [u8]) {
@@ -51,8 +49,6 @@ proof fn trimming_keeps_groups(text: [u8]) {
 
   start = spaces_from(text, 0)
   end = spaces_back(text, start, text.size)
-  prove every at in 0..start { text[at] == ' ' }
-  prove every at in end..text.size { text[at] == ' ' }
   outer_spaces_keep_groups(text, start, end)
 }
 
@@ -72,8 +68,6 @@ proof fn groups_after_first(text: [u8]) {
     parts_one(text[..at], ' ')
     groups_hold_all_but_spaces(rest)
     counts_one_byte(rest, " ")
-    prove rest.count_of(' ') < rest.size
-    prove groups[1..] == sizes_between_spaces(rest)
   }
 }
 
@@ -101,13 +95,8 @@ proof fn removing_is_filtering(text: [u8], part: [u8]) {
   claim text.replace(part, []) == text.filter(byte => byte != part[0])
 
   if text.find_bytes(part) is some(at) {
-    prove text == text[..at] + part + text[at + 1..]
-    prove every i in 0..at { not appears_at(text, part, i) }
     filter_all(text[..at], byte => byte != part[0])
     removing_is_filtering(text[at + 1..], part)
-  } else {
-    prove every i in 0..text.size { not appears_at(text, part, i) }
-    filter_all(text, byte => byte != part[0])
   }
 }
 
@@ -153,18 +142,8 @@ proof fn number_in_pattern(prefix: [u8], free: Int, number: Int) {
   claim (first <= number <= last)
     == (number >= 0 and fits(decimal(number), prefix + repeated_byte('x', free)))
 
-  if free == 0 {
-    one_decimal(prefix)
-    if number >= 0 { decimal_back(number) }
-  } else {
-    number_in_pattern(prefix, free - 1, number / 10)
-    prove (prefix + repeated_byte('0', free))[..prefix.size + free - 1]
-      == prefix + repeated_byte('0', free - 1)
-    prove (prefix + repeated_byte('9', free))[..prefix.size + free - 1]
-      == prefix + repeated_byte('9', free - 1)
-    prove (prefix + repeated_byte('x', free))[..prefix.size + free - 1]
-      == prefix + repeated_byte('x', free - 1)
-  }
+  // An x allows any last digit, so drop that digit from the pattern and from the number.
+  if free == 0 { one_decimal(prefix) } else { number_in_pattern(prefix, free - 1, number / 10) }
 }
 
 proof fn only_one_series_begins(plan: Plan, digits: [u8]) {
@@ -179,8 +158,6 @@ proof fn only_one_series_begins(plan: Plan, digits: [u8]) {
 pub proof fn fitting_digits_begin_in_series(plan: Plan, series: Series, digits: [u8]) {
   require plan.series().has(series), fits(digits, plan.dialing.country_code.bytes + series.places())
   claim plan.series_of(digits) == series
-
-  prove (plan.dialing.country_code.bytes + series.leading()).is_prefix_of(digits)
 
   only_one_series_begins(plan, digits)
 }

@@ -9,10 +9,7 @@ proof fn value_of_joined(front: [u8], back: [u8]) {
   claim value_of_digits(front + back, 10)
     == value_of_digits(front, 10) * pow10(back.size) + value_of_digits(back, 10)
 
-  if back.size > 0 {
-    prove (front + back)[..front.size + back.size - 1] == front + back[..back.size - 1]
-    value_of_joined(front, back[..back.size - 1])
-  }
+  if back.size > 0 { value_of_joined(front, back[..back.size - 1]) }
 }
 
 proof fn writing_over_last_digits(start: [u8], ending: [u8]) {
@@ -26,9 +23,6 @@ proof fn writing_over_last_digits(start: [u8], ending: [u8]) {
 
   front = start[..start.size - ending.size]
   back = start[front.size..]
-  prove unit == pow10(ending.size) by { cases ending.size }
-  prove start == front + back
   value_of_joined(front, back)
   value_of_joined(front, ending)
-  index_splits(value_of_digits(front, 10), value_of_digits(back, 10), unit)
 }

@@ -37,6 +37,8 @@
 - A tab inside a number, `..`, and a parenthesis at a number's end are refused, since the digits
   there may be an extension or a range's end.
 - A trunk prefix after the country code is dropped, unless the digits begin a series as they stand.
+- Digits that begin with the trunk or the international prefix are never a local number, so a
+  subscriber number that begins that way has to be written with its area code.
 - A local number is refused if the terms have no area code. A plan with no trunk prefix has no local
   numbers: bare digits are national there, and an area code in the terms is refused.
 - A request with no entries is refused. If the terms allow no services, so is every entry.

@@ -67,24 +67,45 @@ bad argument, such as an area code that isn't UTF-8. A million ranges that need 
 took about 3 seconds and 420 MB.
 
 ## What's proved
+For any plan, terms and bytes:
+- A plan is accepted just if its prefixes and patterns follow the rules, and no number is of two
+  services.
+- The text is cut into entries just at its separators, and only blanks and a byte order mark are left
+  out. The entries are in order, and each has its true line and column.
+- A request is accepted just if its area code is usable, it has an entry, and every entry is good. If
+  it's refused for its entries, the refusal points out each bad one and no other.
+- A request with a shorthand end below the digits that it would replace is refused.
+- A number or a block is formatted with exactly its own digits and x's.
+- Checking a plan and reading a request always end, and never panic. They may run out of memory.
+
 For every request that's accepted:
+- Each entry's numbers are the digits that were written, after the plan's rules for prefixes and the
+  area code. No digit is lost, added or moved when punctuation is taken out.
+- They come only from the text before the entry's first `x`, `e` or `#`, in either case. Its extension
+  is just the digits after that.
+- A shorthand range ends in the digits that were written, and never changes those in front of them.
+- A shorthand end of several groups lines up with its start's groups or its pattern's.
 - The ranges and the blocks hold exactly the numbers of its entries, in order, and none twice.
 - No shorter list of blocks holds exactly those numbers.
-- Every number in a block lies in one of the plan's series whose service the terms allow.
-- Expanding a shorthand end is refused just when it's below the digits that it replaces, and never
-  changes the digits in front of those.
-- A shorthand end of several groups lines up with its start's groups or its pattern's. Finding where
-  the groups begin and end is only tested.
-- An entry's numbers come only from the text before its first `x`, `e` or `#`, where an extension
-  begins.
-- Everything in the text but blanks and separators is part of an entry that's in the result.
+- Every number in a block fits, in its length and its leading digits, one of the patterns that the
+  plan was made from, whose service the terms allow.
 - The overlaps hold exactly the numbers that are in more than one entry.
 
-## What's only tested
-Reading digits, prefixes and dashes, telling a shorthand end from a full one, turning a plan's
-patterns into ranges, refusing bad plans, accepting good requests, the readable text, and the C side.
-`test/hosts.sh` runs the caller, and `hosts/c/tests.c` with four threads, damaged requests and a
-million entries.
+### Where the proofs stop
+- What makes an entry good, and which numbers it means, is defined in `src/meaning.stet` and by the
+  spec functions of `src/syntax.stet` and `src/plans.stet`. The code is proved to agree with them.
+  That they say what this page and NOTES.md do is only tested.
+- They're about what was written, and can't know what was meant. An extension with no mark, or a slip
+  that still reads as a good range, is transferred as it reads.
+- They end at the values that the library returns, before those are handed to C.
+- They assume the claims of Stet's standard library, a few of which it doesn't prove itself.
 
-Indexes and arithmetic are proved safe. A few assumptions, such as that digits which were checked
-can be parsed, are checked on every call, and would stop it.
+## What's only tested
+- Which reason a refused entry or plan is given, and the words for it.
+- The readable text as a whole, and where the spaces go in a formatted number.
+- The order of the overlaps, and that each entry that shares a number is named in one.
+- The C side. `test/hosts.sh` runs the caller, and `hosts/c/tests.c` with four threads, damaged
+  requests and a million entries.
+
+Only the arguments from C, such as whether a text is UTF-8, are checked at run time. The `panic` lines
+in the source are proved to be out of reach.

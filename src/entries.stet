@@ -67,6 +67,7 @@ pub spec fn is_transferable(plan: Plan, terms: Terms, service: Service, range: R
 pub fn read_entry(plan: Plan, terms: Terms, entry: [u8]) -> Listing fails Reason {
   proved require are_digits(terms.area_code)
 
+  // A good entry is accepted, with just the numbers and the extension that are written in it.
   claim succeeds == meaning.is_good_entry(plan, terms, entry)
   claim if succeeds {
     meaning.asks_for(plan, terms, entry, result.range, result.service)

@@ -15,6 +15,7 @@ pub spec fn numbers_part(entry: [u8]) -> [u8] {
 
 pub spec fn extension_part(entry: [u8]) -> [u8] { entry[numbers_part(entry).size..] }
 
+// It can be read, and it asks for numbers that are all of one service, which the terms allow.
 pub spec fn is_good_entry(plan: Plan, terms: Terms, entry: [u8]) -> Bool {
   extension = extension_part(entry)
   ends_in(plan, terms, numbers_part(entry)) is some(ends)

@@ -224,6 +224,26 @@ test "an end may be grouped like its start or the plan, and a whole number in an
   expect read(entry).ranges == [range(999_20_555_0100, 999_20_555_0149)]
 }
 
+test "an end with no area code doesn't take a range into the customer's area" {
+  (pattern, entry) = each(
+    ("209xxxxxx", "020 999 0100 to 999 0149"),
+    ("209xxxxxx", "020 999 0195-9990105"),
+    ("209 xx xxxx", "0209 55 0100 to 555 0149"),
+  )
+  plan = Plan.new(dialing("999", "0", "00"), [series(pattern), series("21 xxx xxxx")])
+  terms = Terms { ..sample_terms(), area_code: "21" }
+  expect read_request(plan, terms, entry) fails Refusal.bad_entries([
+    Problem { reason: :needs_area_code, .. },
+  ])
+}
+
+test "a range that starts in the customer's area may end in a local number" {
+  plan = Plan.new(dialing("999", "0", "00"), [series("208xxxxxx"), series("209xxxxxx")])
+  entry = each("899 9990", "020 899 9990", "+999 20 899 9990") + " to 900 0009"
+  expect read_request(plan, sample_terms(), entry).ranges
+    == [range(999_20_899_9990, 999_20_900_0009)]
+}
+
 test "a request has to list something" { expect read(each("", " \n,")) fails Refusal.no_entries }
 
 test "an extension that's set apart isn't taken for a number" {

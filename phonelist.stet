@@ -60,6 +60,13 @@ export fn read_request(plan: Plan, terms: Terms, text: [u8]) -> Transfer fails R
     if meaning.has_falling_shorthand(plan, terms, place.bytes_in(text)) { fails }
   }
 
+  // No end, shorthand or not, changes a digit that it doesn't write.
+  claim if succeeds {
+    every entry in result.entries {
+      meaning.keeps_unwritten_digits(entry.place.bytes_in(text), entry.range)
+    }
+  }
+
   // A request is accepted just if all of it is good.
   claim succeeds
     == (requests.has_good_area_code(plan, terms)

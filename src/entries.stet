@@ -83,6 +83,9 @@ pub fn read_entry(plan: Plan, terms: Terms, entry: [u8]) -> Listing fails Reason
   claim if succeeds { meaning.never_rolls_over(plan, terms, entry, result.range) }
   claim if meaning.has_falling_shorthand(plan, terms, entry) { fails }
 
+  // No end, shorthand or not, changes a digit that it doesn't write.
+  claim if succeeds { meaning.keeps_unwritten_digits(entry, result.range) }
+
   // The numbers are those of the text in front of the extension, whatever the extension is.
   claim if succeeds {
     read_range(plan, terms, syntax.before_extension(entry)) returns (range, _)

@@ -51,6 +51,17 @@ pub spec fn never_rolls_over(plan: Plan, terms: Terms, entry: [u8], range: Range
   }
 }
 
+// The range changes no more of its start's last digits than its end has. This looks at neither the
+// plan nor the terms, so it holds however they say that the end is read.
+pub spec fn keeps_unwritten_digits(entry: [u8], range: Range) -> Bool {
+  written = digits_in(sides_of(numbers_part(entry)).1 else []).size
+  differ_only_in_last(written, decimal(range.first), decimal(range.last))
+}
+
+spec fn differ_only_in_last(count: Int, a: [u8], b: [u8]) -> Bool {
+  a.size == b.size and every at, digit in a { at >= a.size - count or digit == b[at] }
+}
+
 // The entry has a shorthand end that's below the digits that it would replace.
 pub spec fn has_falling_shorthand(plan: Plan, terms: Terms, entry: [u8]) -> Bool {
   start_in(plan, terms, numbers_part(entry)) is some(start)

@@ -107,3 +107,28 @@ test "a range's ends may be in different forms" (
     expect setting.read(entry) == range(setting.number(start), setting.number(end))
   }
 }
+
+test "an end with no prefix replaces its start's last digits or is refused, in any area" {
+  // The areas are neighbors, so a range that strays from one to the next stays in the plan.
+  patterns = each(
+    ["21 xxx", "22 xxx", "23 xxx"],
+    ["21xxx", "22xxx", "23xxx"],
+    ["21x xx", "22x xx", "23x xx"],
+    ["219xx", "229xx", "23 xxx"],
+    ["21 xxx", "2295 x", "23 xxx"],
+  )
+  plan = Plan.new(dialing("9", "0", "00"), patterns.map(pattern => series(pattern)))
+  terms = Terms {
+    area_code: each("", "2", "21", "22", "229", "23", "231"),
+    services: [:geographic],
+  }
+
+  for end in 1..10_000 {
+    listing = read_entry(plan, terms, "022950-{end}") catch _ { continue }
+    unit = 10.pow("{end}".size)
+    expect listing.range.first == 9_22950
+    expect listing.range.last == 9_22950 / unit * unit + end
+  }
+
+  expect read_entry(plan, terms, "022950-9").range == range(9_22950, 9_22959)
+}

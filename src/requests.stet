@@ -81,6 +81,7 @@ pub fn read_entries(plan: Plan, terms: Terms, text: [u8]) -> List<Entry> fails R
   claim if succeeds {
     every entry in result {
       meaning.never_rolls_over(plan, terms, entry.place.bytes_in(text), entry.range)
+        and meaning.keeps_unwritten_digits(entry.place.bytes_in(text), entry.range)
     }
   }
 
@@ -114,6 +115,7 @@ pub fn read_entries(plan: Plan, terms: Terms, text: [u8]) -> List<Entry> fails R
     invariant every entry in accepted {
       entry.is_as_written(plan, terms, text)
         and meaning.never_rolls_over(plan, terms, entry.place.bytes_in(text), entry.range)
+        and meaning.keeps_unwritten_digits(entry.place.bytes_in(text), entry.range)
         and not meaning.has_falling_shorthand(plan, terms, entry.place.bytes_in(text))
     }
 

@@ -17,6 +17,7 @@
 7. If I list a number twice, I'm told, and it's transferred once.
 8. Digits that I wrote apart in a shorthand end are never run together unless they line up with my
    start's groups or the plan's.
+9. A range's end never changes a digit of my start that it doesn't write again.
 
 ## Other rules
 - A dash always marks a range, so `020-555-0100` is refused. Otherwise `020 555 01-49`, a range with
@@ -26,6 +27,8 @@
 - The caller names the services that a transfer may include, and a range stays within one of them.
 - A range's end is shorthand if it has no `+` and no more digits than follow the first group of its
   start's pattern, or than the pattern has x's if it has one group. A longer end is a whole number.
+- A whole end may be a local number only if its start begins with the terms' area code too. Otherwise
+  a good local number there is refused with `needs_area_code`, and isn't compared with the start.
 - An unreadable entry, or one whose start is a bad number, is refused for that. An end that isn't
   grouped like its start (`misgrouped_end`) comes before every other reason.
 - Each reason keeps its value for the caller when another is added.

@@ -84,6 +84,8 @@ For every request that's accepted:
 - They come only from the text before the entry's first `x`, `e` or `#`, in either case. Its extension
   is just the digits after that.
 - A shorthand range ends in the digits that were written, and never changes those in front of them.
+- No range changes more of its start's last digits than its end has, whether that end is shorthand,
+  local or whole.
 - A shorthand end of several groups lines up with its start's groups or its pattern's.
 - The ranges and the blocks hold exactly the numbers of its entries, in order, and none twice.
 - No shorter list of blocks holds exactly those numbers.

@@ -24,6 +24,8 @@ pub type Reason =
   | unreadable
   | extension_on_range
   | other_country
+  // A number is local, and the terms have no area code, or it ends a range that starts in another
+  // area.
   | needs_area_code
   | not_in_plan
   // The lengths count neither the country code nor the trunk prefix.
@@ -108,6 +110,7 @@ pub fn read_entry(plan: Plan, terms: Terms, entry: [u8]) -> Listing fails Reason
   if not extension.is_empty() and range.size() > 1 { fail :extension_on_range }
   if not terms.services.has(service) { fail :service_not_allowed(service) }
   if plan.first_outside(service, range) is some(number) { fail :leaves_service(number) }
+  proof meaning.good_entry_keeps_unwritten_digits(plan, terms, entry, range, service)
   Listing { range, service, extension }
 }
 
@@ -145,6 +148,7 @@ fn read_range(plan: Plan, terms: Terms, text: [u8]) -> (Range, Service) fails Re
   prove start is some(number)
     and number.series == series
     and first == value_of_digits(number.digits, 10)
+    and decimal(first) == number.digits
   end = span.end else return (Range { first, last: first }, series.service)
 
   if is_shorthand(end, series) {
@@ -159,12 +163,19 @@ fn read_range(plan: Plan, terms: Terms, text: [u8]) -> (Range, Service) fails Re
 
   prove meaning.shorthand_in(plan, terms, text) is none
   (last, _) = read_number(plan, terms, end)
+  if is_local(end, plan.dialing) and not is_in_area(plan, terms, first) { fail :needs_area_code }
   if last < first { fail :ends_below_start }
   (Range { first, last }, series.service)
 }
 
 fn is_shorthand(end: Written, series: plans.Series) -> Bool {
   not end.has_plus and end.digits.size <= series.subscriber_digits()
+}
+
+// A local end gets the customer's area code. After a start in another area, the range would then
+// take in every number from the one area to the other.
+fn is_in_area(plan: Plan, terms: Terms, number: Number) -> Bool {
+  "{number}".starts_with(plan.dialing.country_code + terms.area_code)
 }
 
 // A digit too few or too many shifts all those before it, which can add thousands of numbers to a
@@ -200,7 +211,9 @@ fn read_number(plan: Plan, terms: Terms, written: Written) -> (Number, plans.Ser
   spec dialed = meaning.number_in(plan, terms, written.text)
   claim succeeds == (dialed is not none)
   claim if succeeds and dialed is some(number) {
-    result.0 == value_of_digits(number.digits, 10) and result.1 == number.series
+    result.0 == value_of_digits(number.digits, 10)
+      and decimal(result.0) == number.digits
+      and result.1 == number.series
   }
 
   claim if succeeds and dialed is some(number) {
@@ -220,6 +233,7 @@ fn read_number(plan: Plan, terms: Terms, written: Written) -> (Number, plans.Ser
   }
 
   proof plans.shorthand_fits_in_pattern(allocation.series)
+  proof one_decimal(digits)
   (plans.number_of(digits), allocation.series)
 }
 
@@ -233,16 +247,26 @@ fn national_digits(plan: Plan, terms: Terms, written: Written) -> Text fails Rea
   }
 
   dialing = plan.dialing
+  if is_local(written, dialing) {
+    if terms.area_code.is_empty() { fail :needs_area_code }
+    return terms.area_code + written.digits
+  }
+
   if written.has_plus { return without_country_code(plan, written.digits) }
   if not dialing.international_prefix.is_empty()
       and written.digits.strip_prefix(dialing.international_prefix) is some(rest) {
     return without_country_code(plan, rest)
   }
 
-  // Where there's no trunk prefix, this takes every number as a national one.
-  if written.digits.strip_prefix(dialing.trunk_prefix) is some(rest) { return rest }
-  if terms.area_code.is_empty() { fail :needs_area_code }
-  terms.area_code + written.digits
+  written.digits.trim_prefix(dialing.trunk_prefix)
+}
+
+// Where there's no trunk prefix, no number is local.
+fn is_local(written: Written, dialing: plans.Dialing) -> Bool {
+  exit = dialing.international_prefix
+  not written.has_plus
+    and not written.digits.starts_with(dialing.trunk_prefix)
+    and (exit.is_empty() or not written.digits.starts_with(exit))
 }
 
 fn without_country_code(plan: Plan, digits: Str) -> Text fails Reason {

@@ -1,6 +1,8 @@
 // What an entry means, in terms of its text and the plan's patterns. This is for claims alone. It
 // calls none of the code that reads an entry, so that a slip there can't change it too.
 
+part proofs/unwritten
+
 import ./entries { Terms }
 import ./numbers { Range }
 import ./plans { Plan, Series, Service }
@@ -94,8 +96,22 @@ pub spec fn start_in(plan: Plan, terms: Terms, text: [u8]) -> Dialed? {
 spec fn last_digits(plan: Plan, terms: Terms, text: [u8], start: Dialed) -> [u8]? {
   end = sides_of(text).1 else return start.digits
   if has_misgrouped_end(plan, terms, text) { return none }
-  ending = shorthand_in(plan, terms, text) else return (try number_in(plan, terms, end)).digits
+  ending = shorthand_in(plan, terms, text) else return whole_end(plan, terms, start, end)
   start.digits[..max(start.digits.size - ending.size, 0)] + ending
+}
+
+// An end may be a local number only if its start is in the customer's area too.
+spec fn whole_end(plan: Plan, terms: Terms, start: Dialed, end: [u8]) -> [u8]? {
+  area = plan.dialing.country_code.bytes + terms.area_code.bytes
+  if not has_prefix(plan, end) and not start.digits.starts_with(area) { return none }
+  (try number_in(plan, terms, end)).digits
+}
+
+spec fn has_prefix(plan: Plan, side: [u8]) -> Bool {
+  exit = plan.dialing.international_prefix.bytes
+  side.has('+')
+    or (exit.size > 0 and digits_in(side).starts_with(exit))
+    or digits_in(side).starts_with(plan.dialing.trunk_prefix)
 }
 
 // The digits of the text's end, if that's shorthand and follows a good number.

@@ -246,6 +246,12 @@ test "a range that starts in the customer's area may end in a local number" {
 
 test "a request has to list something" { expect read(each("", " \n,")) fails Refusal.no_entries }
 
+test "a no-break space isn't an entry" {
+  request = each("555 0100\n\u{a0}\n555 0101", "555 0100,\u{a0}\r\n555 0101")
+  expect read(request).ranges == [range(999_20_555_0100, 999_20_555_0101)]
+  expect read("\u{a0}") fails Refusal.no_entries
+}
+
 test "an extension that's set apart isn't taken for a number" {
   expect read(each("555 0100;ext=12", "555 0100, x12", "555 0100,12")) fails Refusal.bad_entries(_)
 }

@@ -252,6 +252,40 @@ test "a no-break space isn't an entry" {
   expect read("\u{a0}") fails Refusal.no_entries
 }
 
+table Piece | typed: Str  | pasted: Str {
+  number    | "555 0100"  | "555\u{a0}0100"
+  range     | "5550100-9" | "5550100\u{2013}9"
+  end       | "- 49"      | "\u{2014}\u{a0}49"
+  word      | "to 49"     | "TO 49"
+  extension | "ext. 1"    | "Ext.\u{a0}1"
+  space     | " "         | "\u{a0}"
+  blanks    | "\t  "      | "\t\u{a0} "
+  comma     | ","         | ","
+  line_end  | "\n"        | "\r\n"
+}
+
+// The answer without its columns, which count bytes.
+fn answer_to(text: Str) -> Text {
+  transfer = read(text) catch refusal {
+    :bad_entries(problems) = refusal else return refusal.explain()
+    return problems.map(problem => "{problem.place.line}: {problem.reason.explain()}").join("\n")
+  }
+
+  transfer.text
+}
+
+test "a word processor's characters don't change the answer, wherever they are" (
+  pieces: List<Piece>,
+) {
+  // Few long lists are accepted, so each of their beginnings is tried too.
+  var typed = "", pasted = ""
+  for piece in pieces {
+    typed.add(piece.typed)
+    pasted.add(piece.pasted)
+    expect answer_to(pasted) == answer_to(typed)
+  }
+}
+
 test "an extension that's set apart isn't taken for a number" {
   expect read(each("555 0100;ext=12", "555 0100, x12", "555 0100,12")) fails Refusal.bad_entries(_)
 }

@@ -16,10 +16,21 @@ pub fn is_separator(byte: u8) -> Bool {
   byte is '\n' | ',' | ';'
 }
 
-pub fn is_blank(byte: u8) -> Bool {
-  claim result == " \t\r".has(byte)
+// Both bytes of a no-break space are blank, but neither is without the other.
+pub fn is_blank(text: [u8], at: Int) -> Bool {
+  require 0 <= at < text.size
 
-  byte is ' ' | '\t' | '\r'
+  claim result
+    == (" \t\r".has(text[at])
+      or appears_at(text, "\u{a0}", at)
+      or appears_at(text, "\u{a0}", at - 1))
+
+  match text[at] {
+    ' ' | '\t' | '\r' => true
+    0xc2 => text.get(at + 1) == 0xa0
+    0xa0 => text.get(at - 1) == 0xc2
+    else => false
+  }
 }
 
 // Some editors begin a file with a byte order mark, which isn't part of its text.
@@ -32,18 +43,18 @@ pub fn start_of_text(text: [u8]) -> Size {
 // Nothing but blanks and separators is left out, as far as `end`.
 pub spec fn take_in_all(places: [Place], text: [u8], start: Int, end: Int) -> Bool {
   every at, byte in text {
-    if start <= at < end and not is_separator(byte) and not is_blank(byte) {
+    if start <= at < end and not is_separator(byte) and not is_blank(text, at) {
       any place in places { place.has(at) }
     }
   }
 }
 
 // The bytes are one entry at most, since they have no separator, and no blank at either end.
-spec fn is_one_entry(bytes: [u8]) -> Bool {
-  bytes.size > 0
-    and not is_blank(bytes[0])
-    and not is_blank(bytes[bytes.size - 1])
-    and every byte in bytes { not is_separator(byte) }
+spec fn is_one_entry(text: [u8], start: Int, end: Int) -> Bool {
+  0 <= start < end <= text.size
+    and not is_blank(text, start)
+    and not is_blank(text, end - 1)
+    and every at in start..end { not is_separator(text[at]) }
 }
 
 // The places are in order, with a separator between any two, so no entry is cut in two.
@@ -71,7 +82,7 @@ spec fn is_at(text: [u8], offset: Int, line: Int, column: Int) -> Bool {
 pub fn find_entries(text: [u8]) -> List<Place> {
   claim every place in result { place.offset + place.size <= text.size }
   claim take_in_all(result, text, start_of_text(text), text.size)
-  claim every place in result { is_one_entry(text[place.offset..place.offset + place.size]) }
+  claim every place in result { is_one_entry(text, place.offset, place.offset + place.size) }
   claim are_separated(result, text)
   claim every place in result { is_at(text, place.offset, place.line, place.column) }
 
@@ -83,7 +94,7 @@ pub fn find_entries(text: [u8]) -> List<Place> {
     // Whatever comes next is past a separator from each place so far.
     invariant every place in places {
       every next in at..text.size {
-        if not is_blank(text[next]) {
+        if not is_blank(text, next) {
           any between in place.offset + place.size..next + 1 { is_separator(text[between]) }
         }
       }
@@ -91,35 +102,36 @@ pub fn find_entries(text: [u8]) -> List<Place> {
 
     decreases text.size - at
 
-    if is_separator(text[at]) or is_blank(text[at]) {
+    if is_separator(text[at]) or is_blank(text, at) {
       if text[at] == '\n' { (line, line_start) = (line + 1, at + 1) }
       at += 1
     } else {
-      size = entry_size(text[at..])
-      places.push(Place { line, column: at - line_start + 1, offset: at, size })
-      at += size
+      end = entry_end(text, at)
+      places.push(Place { line, column: at - line_start + 1, offset: at, size: end - at })
+      at = end
     }
   }
 
   places
 }
 
-// Measures the entry that `rest` begins with, up to its last byte that isn't blank.
-fn entry_size(rest: [u8]) -> Size {
-  require not rest.is_empty() and not is_blank(rest[0]) and not is_separator(rest[0])
+// Returns where the entry that begins at `start` ends, which is after its last byte that isn't
+// blank.
+fn entry_end(text: [u8], start: Size) -> Size {
+  require start < text.size and not is_blank(text, start) and not is_separator(text[start])
 
-  claim 1 <= result <= rest.size and is_one_entry(rest[..result])
+  claim start < result <= text.size and is_one_entry(text, start, result)
 
   // Only blanks come between its end and the next separator.
-  claim every next in result..rest.size {
-    is_blank(rest[next]) or any between in result..=next { is_separator(rest[between]) }
+  claim every next in result..text.size {
+    is_blank(text, next) or any between in result..=next { is_separator(text[between]) }
   }
 
-  var size: Size = 1
-  for at, byte in rest {
-    if is_separator(byte) { break }
-    if not is_blank(byte) { size = at + 1 }
+  var end: Size = start + 1
+  for at in start..text.size {
+    if is_separator(text[at]) { break }
+    if not is_blank(text, at) { end = at + 1 }
   }
 
-  size
+  end
 }

@@ -100,6 +100,24 @@ static void test_running_out_of_memory_spares_the_plan(void) {
   phonelist_drop_Transfer(&transfer);
 }
 
+static void test_a_bad_argument_spares_the_plan(void) {
+  phonelist_Service unknown = UINT8_MAX;
+  const phonelist_Terms bad_terms[] = {
+      {.area_code = TEXT("\xff"), .services = terms.services},
+      {.area_code = terms.area_code, .services = {.data = &unknown, .size = 1}},
+  };
+  for (size_t i = 0; i < COUNT(bad_terms); i++) {
+    phonelist_Heap heap = {0};
+    phonelist_TransferOrRefusal answer;
+    phonelist_Bytes request = bytes("555 0100");
+    CHECK(phonelist_try_read_request(&heap, &plan, &bad_terms[i], request, &answer) == phonelist_PANICKED);
+    phonelist_free_heap(&heap);
+  }
+
+  phonelist_Transfer transfer = accepted(&plan, "555 0100");
+  phonelist_drop_Transfer(&transfer);
+}
+
 // Damages a good request at random. No call may stop, or leave anything on its heap.
 static void *read_damaged_requests(void *seed_at) {
   static const char marks[] = "00123456789 +-.(),;\nxeto#\t\xe2\x80\x93\xff";
@@ -180,6 +198,7 @@ int main(void) {
   test_a_refusal_points_at_its_entry();
   test_the_reasons_keep_their_values();
   test_running_out_of_memory_spares_the_plan();
+  test_a_bad_argument_spares_the_plan();
   test_threads_share_a_plan();
   test_a_million_shuffled_ranges_become_one_block();
   test_a_million_wide_ranges_in_a_large_plan();

@@ -273,6 +273,8 @@ fn allocate(dialing: Dialing, series: Series, index: Size) -> Allocation fails B
 
   spec prefix = dialing.country_code.bytes + leading.bytes
   spec free = places.size - leading.size
+
+  // The first number has a 0 for each x, and the last has a 9.
   proof fills_xs(prefix, free, "0")
   proof fills_xs(prefix, free, "9")
   proof range_of_pattern(prefix, free)

@@ -23,12 +23,14 @@ proof fn ends_are_as_long(plan: Plan, service: Service, first: Int, last: Int) {
   claim decimal(first).size == decimal(last).size
 
   if first < last {
+    // So both begin with the same digit.
     prove plan.offers(service, first) and plan.offers(service, first + 1)
     next_is_as_long(first)
     ends_are_as_long(plan, service, first + 1, last)
   }
 }
 
+// They're the country code and more digits, so their value is written as just these.
 spec fn is_spelled_out(plan: Plan, digits: [u8]) -> Bool {
   digits.starts_with(plan.dialing.country_code) and plans.are_digits(digits)
 }

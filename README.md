@@ -99,6 +99,8 @@ For every request that's accepted:
   That they say what this page and NOTES.md do is only tested.
 - They're about what was written, and can't know what was meant. An extension with no mark, or a slip
   that still reads as a good range, is transferred as it reads.
+- Only a shorthand end has to line up. One with more digits than its start's pattern allows for
+  shorthand is a whole number, even if it's a local one, and may be grouped in any way.
 - They end at the values that the library returns, before those are handed to C.
 - They assume the claims of Stet's standard library, a few of which it doesn't prove itself.
 
@@ -106,8 +108,9 @@ For every request that's accepted:
 - Which reason a refused entry or plan is given, and the words for it.
 - The readable text as a whole, and where the spaces go in a formatted number.
 - The order of the overlaps, and that each entry that shares a number is named in one.
+- That a request gets the same answer with no-break spaces, long dashes and capitals as without.
 - The C side. `test/hosts.sh` runs the caller, and `hosts/c/tests.c` with four threads, damaged
-  requests and a million entries.
+  requests, bad arguments and a million entries.
 
 Only the arguments from C, such as whether a text is UTF-8, are checked at run time. The `panic` lines
 in the source are proved to be out of reach.

@@ -1,24 +1,7 @@
 # Notes
 
 ## Open questions
-- **Should a bare extension that happens to line up be caught?** `0800 000 100-149 123` is accepted
-  as 149,024 numbers, since it reads just like a range that ends at `0800 149 123`. So rule 4 can only
-  be sure of an extension that's marked, as by `x` or `ext`. Catching the rest would take a new rule,
-  such as a limit on a shorthand range's size. That would also catch a slip in an end of one group,
-  as in `020 555 0100-555014`, which is 4,915 numbers.
-- **Should a local end have to line up, as a shorthand one does?** With the pattern `209xxxxxx` and
-  the area code 20, `020 900 0100 to 90149 12` is accepted as 14,813 numbers. Its end is too long to
-  be shorthand there, and a whole number may be grouped in any way.
-- **Should digits straight after a comma be refused?** `0345 1200,1234` is one way to write an
-  extension. In area 345, whose local numbers have four digits, it also transfers `0345 1234`.
-  Refusing it would refuse the list `1200,1234` too.
-- **Should digits that can be read as two numbers of the plan be refused?** One reading wins now.
-  Take the trunk prefix 8 and the series `12 xxxx`. Beside `25 xxx xxxx`, `812 3456` in area 25 is
-  `12 3456`, and not a local number. Beside `812 xxxx`, `+9 (8) 12 3456` is `812 3456`.
-- **Should the plan say which area codes there are?** The terms' area code is just digits that go in
-  front, and a start is in that area if it begins with them. So in area 20, with `208 xxx xxx` and
-  `20 9xx xxxx`, `0208 999 100 to 999 1499` is accepted as 992,400 numbers.
-- **Should parentheses have to be closed?** `555 01 (49)` is refused, but `555 01 (49` is `555 0149`.
+None.
 
 ## Rules that must always hold
 1. The prefix blocks cover every number that I asked for, and not one number more.
@@ -32,6 +15,10 @@
 8. Digits that I wrote apart in a shorthand end are never run together unless they line up with my
    start's groups or the plan's.
 9. A range's end never changes a digit of my start that it doesn't write again.
+10. When my holdings are given, no number that I don't hold is ever transferred.
+11. Every number that I hold is in either the transferred blocks or the blocks left behind, never
+    both, and those blocks cover nothing else.
+12. No shorter list of prefixes would cover exactly what's left behind.
 
 ## Other rules
 - A dash always marks a range, so `020-555-0100` is refused. Otherwise `020 555 01-49`, a range with
@@ -45,7 +32,7 @@
   a good local number there is refused with `needs_area_code`, and isn't compared with the start.
 - An unreadable entry, or one whose start is a bad number, is refused for that. An end that isn't
   grouped like its start (`misgrouped_end`) comes before every other reason.
-- Each reason keeps its value for the caller when another is added.
+- Each reason and each refusal keeps its value for the caller when another is added.
 - A range that ends at its start is one number. Only an entry of one number may have an extension.
 - A comma or a semicolon always ends an entry, and what follows is never read as an extension. So
   `555 0100,12` and `555 0100;ext=12` are refused, since their second entry isn't a number.
@@ -64,3 +51,20 @@
 - Each entry that shares a number is named in some overlap, but not every pair of them is.
 - A plan is refused if one series begins with another's digits, if a number would have over 15 digits
   with its country code, or if a national number could be taken for an international one.
+- Holdings may come in any order, touch, overlap and span services, allowed or not. An empty list
+  means that the customer holds nothing. With no list, nothing is checked or said about holdings.
+- A holding that ends below its start, or includes a number that isn't in the plan, refuses the
+  request. The first such holding is named. Only a bad area code comes before it.
+- An entry that's otherwise good, but includes a number in no holding, is bad, and is never trimmed.
+  Its reason has the lowest such number and their count. It may draw on several holdings, and its
+  extension plays no part.
+- With holdings, an accepted request gives the ranges and blocks left behind, and how many of each
+  holding's numbers are transferred. A number counts once in each holding that has it, however often
+  it's listed.
+- The text ends with what's left behind, not divided by service, or with `Nothing is left behind.`
+- A count in a heading has commas, as in `Left behind, 1,015 numbers:`. One in a reason has none, as
+  in `and 9949 more`.
+- In the caller's file of holdings, a line is two numbers with spaces or tabs between and around them,
+  and may end in CR LF. A number is just digits, with no sign and no zeros in front. Any other line,
+  even a blank one, gives exit code 2, as an unreadable file or a bad holding does. The file is read
+  before the area code is checked.

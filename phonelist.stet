@@ -5,6 +5,7 @@ must only panic explicitly
 
 import ./src/blocks { Block }
 import ./src/entries { Terms }
+import ./src/holdings
 import ./src/meaning
 import ./src/numbers { NumberSet, Range }
 import ./src/overlaps { Overlap }
@@ -70,6 +71,7 @@ export fn read_request(plan: Plan, terms: Terms, text: [u8]) -> Transfer fails R
   // A request is accepted just if all of it is good.
   claim succeeds
     == (requests.has_good_area_code(plan, terms)
+      and requests.has_good_holdings(plan, terms)
       and find_entries(text).size > 0
       and every place in find_entries(text) {
         meaning.is_good_entry(plan, terms, place.bytes_in(text))
@@ -78,6 +80,14 @@ export fn read_request(plan: Plan, terms: Terms, text: [u8]) -> Transfer fails R
   claim if fails :bad_entries(problems) {
     problems.map(problem => problem.place)
       == requests.bad_places(plan, terms, text, find_entries(text))
+  }
+
+  // Only a bad area code comes before a bad holding, and the first one is pointed out.
+  claim (fails :bad_holding(_))
+    == (requests.has_good_area_code(plan, terms) and not requests.has_good_holdings(plan, terms))
+
+  claim if fails :bad_holding(index) {
+    terms.holdings is some(given) and holdings.is_first_bad(plan, given, index)
   }
 
   // The ranges and the blocks have just the numbers that were listed, each of them once.

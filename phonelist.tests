@@ -1,4 +1,5 @@
 import ./src/entries { sample_terms }
+import ./src/holdings { Holding, holding }
 import ./src/numbers { range }
 import ./src/places { Place }
 import ./src/plans { Plan, Service, dialing, sample_plan, series }
@@ -309,4 +310,33 @@ test "a block may span two services, if both were listed" {
   )
   transfer = read_request(plan, sample_terms(), "05000-05499, 05500-05999")
   expect transfer.blocks == [Block { prefix: 95, free_digits: 3 }]
+}
+
+// A holding among the numbers that begin with 020 555.
+fn in_555(first: Int, last: Int) -> Holding {
+  holding(999_20_555_0000 + first, 999_20_555_0000 + last)
+}
+
+const the_hundred = in_555(100, 199)
+
+fn read_against(given: [Holding], text: Str) -> Transfer {
+  read_request(sample_plan(), Terms { ..sample_terms(), holdings: given }, text)
+}
+
+fn explanation_against(given: [Holding], text: Str) -> Text? {
+  _ = read_against(given, text) catch refusal { return refusal.explain() }
+  none
+}
+
+test "the first bad holding refuses any request" {
+  bad = each(in_555(300, 299), holding(999_21_999_9990, 999_22_000_0000), holding(0, 5))
+  request = each("555 0100", "call us", "")
+  expect read_against([the_hundred, bad, bad], request) fails Refusal.bad_holding(1)
+  expect explanation_against([the_hundred, bad], request)
+    == "holding 2 isn't a range of the plan's numbers\n"
+}
+
+test "a bad area code comes before a bad holding" {
+  terms = Terms { ..sample_terms(), area_code: "2o", holdings: [holding(0, 5)] }
+  expect read_request(sample_plan(), terms, "555 0100") fails Refusal.bad_area_code
 }

@@ -3,6 +3,7 @@
 part proofs/shorthand
 
 import ./blocks { FreeDigits, block_size }
+import ./holdings { Holding }
 import ./meaning { has_misgrouped_end }
 import ./numbers { Number, Range }
 import ./plans { Plan, Service, are_digits }
@@ -15,6 +16,9 @@ pub data Terms {
   area_code: Text,
   // The services that this transfer may include.
   services: List<Service>,
+  // What the customer holds, in any order. They may touch or overlap. An empty list means that the
+  // customer holds nothing, and with no list, the request isn't checked against any.
+  holdings: List<Holding>? = none,
 }
 
 pub data WrongLength { found: Size, expected: Size }

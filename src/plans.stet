@@ -147,6 +147,8 @@ pub type Plan {
   index_by_prefix: Map<Text, Size>,
   // Each service's numbers, joined, so that a range of any size is checked by one search.
   by_service: List<NumberSet>,
+  // The same for all the services together.
+  all_numbers: NumberSet,
 }
   claim is_good_plan(@dialing, @allocations.map(allocation => allocation.series))
   claim every allocation in @allocations { allocation.follows_pattern(@dialing.country_code) }
@@ -155,6 +157,9 @@ pub type Plan {
     every number: Int {
       @by_service[Int(service)].has(number) == offers(@allocations, service, number)
     }
+  }
+  claim every number: Int {
+    @all_numbers.has(number) == any allocation in @allocations { allocation.range.has(number) }
   }
   claim is_index_of(@index_by_prefix, @allocations)
 
@@ -177,6 +182,11 @@ pub spec fn Plan.offers(self, service: Service, number: Int) -> Bool {
   any series in @series() {
     series.service == service and series.has(@dialing.country_code, number)
   }
+}
+
+// The number fits the pattern of some series, whatever its service.
+pub spec fn Plan.has(self, number: Int) -> Bool {
+  any series in @series() { series.has(@dialing.country_code, number) }
 }
 
 // No number is of two services, so one that may not be transferred can't pass as one that may.
@@ -230,7 +240,8 @@ export fn Plan.new(dialing: Dialing, series: [Series]) -> Plan fails BadPlan {
   }
 
   by_service = Service.all.map(service => numbers_of(allocations, service))
-  Plan { dialing, allocations, index_by_prefix, by_service }
+  all_numbers = NumberSet.of(allocations.map(allocation => allocation.range))
+  Plan { dialing, allocations, index_by_prefix, by_service, all_numbers }
 }
 
 pub fn is_digits(text: [u8]) -> Bool { text.all(byte => byte.is_digit()) }
@@ -387,6 +398,14 @@ pub fn Plan.first_outside(self, service: Service, range: Range) -> Number? {
   }
 
   @by_service[Int(service)].first_missing(range)
+}
+
+pub fn Plan.has_all(self, range: Range) -> Bool {
+  claim result == every number: Int {
+    if range.has(number) { @has(number) }
+  }
+
+  @all_numbers.first_missing(range) is none
 }
 
 // Writes a number as "+999 20 555 0100". One that isn't in the plan is written without spaces.

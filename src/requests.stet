@@ -1,6 +1,7 @@
 // Reads all of a request's entries, or says which are wrong.
 
 import ./entries { Reason, Terms, is_transferable, read_entry }
+import ./holdings
 import ./meaning
 import ./numbers { Range }
 import ./places { Place, find_entries }
@@ -25,13 +26,17 @@ pub spec fn Entry.is_as_written(self, plan: Plan, terms: Terms, text: [u8]) -> B
 
 pub data Problem { place: Place, reason: Reason }
 
-// Why a request was refused. None of it is transferred then.
+// Why a request was refused. None of it is transferred then. A case's position is its value in C,
+// so a new one goes last.
 pub type Refusal =
   // The terms' area code isn't digits, or the plan has no trunk prefix and so no local numbers.
   | bad_area_code
   | no_entries
   // There's a problem for each entry that's wrong, in the request's order.
   | bad_entries(List<Problem>)
+  // The index of the first holding that ends below its start, or has a number that isn't in the
+  // plan.
+  | bad_holding(Size)
 
 // Says what's wrong, with a line for each problem. It quotes none of the request's own bytes, so
 // it's safe to log.
@@ -48,12 +53,17 @@ export fn Refusal.explain(self) -> Text {
 
       text
     }
+    :bad_holding(index) => "holding {index + 1} isn't a range of the plan's numbers\n"
   }
 }
 
 pub spec fn has_good_area_code(plan: Plan, terms: Terms) -> Bool {
   plans.are_digits(terms.area_code)
     and (terms.area_code.size == 0 or plan.dialing.trunk_prefix.size > 0)
+}
+
+pub spec fn has_good_holdings(plan: Plan, terms: Terms) -> Bool {
+  if terms.holdings is some(given) { holdings.are_good(plan, given) } else { true }
 }
 
 pub spec fn bad_places(plan: Plan, terms: Terms, text: [u8], places: [Place]) -> [Place] {
@@ -94,7 +104,13 @@ pub fn read_entries(plan: Plan, terms: Terms, text: [u8]) -> List<Entry> fails R
   // A request is refused just when something is wrong with it, and each bad entry is pointed out.
   spec bad = bad_places(plan, terms, text, find_entries(text))
   claim (fails :bad_area_code) == not has_good_area_code(plan, terms)
-  claim if has_good_area_code(plan, terms) {
+  claim (fails :bad_holding(_))
+    == (has_good_area_code(plan, terms) and not has_good_holdings(plan, terms))
+  claim if fails :bad_holding(index) {
+    terms.holdings is some(given) and holdings.is_first_bad(plan, given, index)
+  }
+
+  claim if has_good_area_code(plan, terms) and has_good_holdings(plan, terms) {
     if find_entries(text).size == 0 {
       fails :no_entries
     } else if bad.size == 0 {
@@ -105,6 +121,10 @@ pub fn read_entries(plan: Plan, terms: Terms, text: [u8]) -> List<Entry> fails R
   }
 
   if not is_usable(terms.area_code, plan) { fail :bad_area_code }
+  if terms.holdings is some(given) {
+    _ = holdings.check(plan, given) catch problem { fail :bad_holding(problem.index) }
+  }
+
   found = find_entries(text)
   if found.is_empty() { fail :no_entries }
 

@@ -74,7 +74,7 @@ export fn read_request(plan: Plan, terms: Terms, text: [u8]) -> Transfer fails R
       and requests.has_good_holdings(plan, terms)
       and find_entries(text).size > 0
       and every place in find_entries(text) {
-        meaning.is_good_entry(plan, terms, place.bytes_in(text))
+        meaning.is_acceptable(plan, terms, place.bytes_in(text))
       })
 
   claim if fails :bad_entries(problems) {

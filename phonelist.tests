@@ -1,5 +1,5 @@
 import ./src/entries { sample_terms }
-import ./src/holdings { Holding, holding }
+import ./src/holdings { Holding, NotHeld, holding }
 import ./src/numbers { range }
 import ./src/places { Place }
 import ./src/plans { Plan, Service, dialing, sample_plan, series }
@@ -339,4 +339,35 @@ test "the first bad holding refuses any request" {
 test "a bad area code comes before a bad holding" {
   terms = Terms { ..sample_terms(), area_code: "2o", holdings: [holding(0, 5)] }
   expect read_request(sample_plan(), terms, "555 0100") fails Refusal.bad_area_code
+}
+
+test "an entry that isn't held is listed with the other bad ones, unless it has another fault" {
+  request = "020 555 0100 to 020 556 0149\n020 555 0195-05\n0900 123 456\n555 0200 x1"
+  expect explanation_against([the_hundred], request) == """
+    line 1, column 1: the customer doesn't hold +999205550200 and 9949 more
+    line 2, column 1: the range ends below its start
+    line 3, column 1: this transfer can't include premium-rate numbers
+    line 4, column 1: the customer doesn't hold +999205550200
+
+    """
+}
+
+test "the numbers that aren't held are counted in every gap between holdings" {
+  given = [in_555(100, 149), in_555(151, 197), in_555(199, 199)]
+  expect read_against(given, "555 0100-99") fails Refusal.bad_entries([
+    Problem { reason: :not_held(NotHeld { lowest: 999_20_555_0150, count: 2 }), .. },
+  ])
+  expect explanation_against(given, "555 0100-99")
+    == "line 1, column 1: the customer doesn't hold +999205550150 and 1 more\n"
+}
+
+test "an empty list holds nothing, and with no list nothing is checked" {
+  expect explanation_against([], "555 0100")
+    == "line 1, column 1: the customer doesn't hold +999205550100\n"
+  expect read("555 0100").text
+    == "1 geographic number:\n  +999 20 555 0100\n1 prefix block:\n  +999 20 555 0100\n"
+}
+
+test "a request with good holdings still has to list something" {
+  expect read_against([the_hundred], "") fails Refusal.no_entries
 }

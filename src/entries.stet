@@ -3,7 +3,7 @@
 part proofs/shorthand
 
 import ./blocks { FreeDigits, block_size }
-import ./holdings { Holding }
+import ./holdings { Holding, NotHeld }
 import ./meaning { has_misgrouped_end }
 import ./numbers { Number, Range }
 import ./plans { Plan, Service, are_digits }
@@ -41,6 +41,8 @@ pub type Reason =
   // A shorthand end has several groups of digits, and their sizes aren't those of the start's last
   // groups, either as it was written or in the plan.
   | misgrouped_end
+  // The entry is otherwise good, but some of its numbers are in none of the terms' holdings.
+  | not_held(NotHeld)
 
 // Says what's wrong with an entry, in words for the customer.
 export fn Reason.explain(self) -> Text {
@@ -57,6 +59,10 @@ export fn Reason.explain(self) -> Text {
     :leaves_service(number) =>
       "the range includes +{number}, which isn't in the same service as its start"
     :misgrouped_end => "the range's end isn't grouped like its start"
+    :not_held(missing) => {
+      more = if missing.count > 1 { " and {missing.count - 1} more" } else { "" }
+      "the customer doesn't hold +{missing.lowest}{more}"
+    }
   }
 }
 

@@ -1,6 +1,7 @@
 // The numbers that the registry says a customer holds.
 
-import ./numbers { Number, Range }
+import ./counts { CountedSet }
+import ./numbers { Number, NumberSet, Range }
 import ./plans { Plan }
 
 // The numbers from `first` to `last`, including both, in international digits such as 999205550100.
@@ -8,6 +9,10 @@ import ./plans { Plan }
 pub data Holding { first: Int, last: Int }
 
 pub spec fn Holding.has(self, number: Int) -> Bool { @first <= number <= @last }
+
+pub spec fn holds(holdings: [Holding], number: Int) -> Bool {
+  any holding in holdings { holding.has(number) }
+}
 
 pub spec fn Holding.is_good(self, plan: Plan) -> Bool {
   @first <= @last and every number: Int {
@@ -25,9 +30,19 @@ pub spec fn is_first_bad(plan: Plan, holdings: [Holding], index: Size) -> Bool {
 
 pub data BadHolding { index: Size }
 
-// Returns each holding's range, in the same order.
-pub fn check(plan: Plan, holdings: [Holding]) -> List<Range> fails BadHolding {
+// Holdings that have been checked: each one's range in the order given, and all of them joined.
+pub type Held { ranges: List<Range>, joined: CountedSet }
+  claim every number: Int { @joined.set.has(number) == numbers.any_has(@ranges, number) }
+
+pub spec fn Held.is_from(self, holdings: [Holding]) -> Bool {
+  @ranges.size == holdings.size and every at, range in @ranges {
+    range.first == holdings[at].first and range.last == holdings[at].last
+  }
+}
+
+pub fn check(plan: Plan, holdings: [Holding]) -> Held fails BadHolding {
   claim succeeds == are_good(plan, holdings)
+  claim if succeeds { result.is_from(holdings) }
   claim if fails BadHolding { index } { is_first_bad(plan, holdings, index) }
 
   var ranges = List<Range>()
@@ -36,7 +51,7 @@ pub fn check(plan: Plan, holdings: [Holding]) -> List<Range> fails BadHolding {
     ranges.push(range)
   }
 
-  ranges
+  Held { ranges, joined: CountedSet.of(NumberSet.of(ranges)) }
 }
 
 fn Holding.range_in(self, plan: Plan) -> Range? {
@@ -46,4 +61,13 @@ fn Holding.range_in(self, plan: Plan) -> Range? {
   if @last < @first { return none }
   range = Range { first: try Number.of(@first), last: try Number.of(@last) }
   if plan.has_all(range) { range } else { none }
+}
+
+// The numbers of an entry that are in no holding. The count includes the lowest.
+pub data NotHeld { lowest: Number, count: Int }
+
+// Returns none if the customer holds all of `range`.
+pub fn Held.lacks(self, range: Range) -> NotHeld? {
+  lowest = try @joined.set.first_missing(range)
+  NotHeld { lowest, count: range.size() - @joined.count_in(range) }
 }

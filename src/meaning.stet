@@ -4,6 +4,7 @@
 part proofs/unwritten
 
 import ./entries { Terms }
+import ./holdings { holds }
 import ./numbers { Range }
 import ./plans { Plan, Series, Service }
 import ./syntax { digits_in, groups_in, is_readable, sides_of }
@@ -26,6 +27,17 @@ pub spec fn is_good_entry(plan: Plan, terms: Terms, entry: [u8]) -> Bool {
     and terms.services.has(ends.service)
     and every number: Int {
       if ends.first <= number <= ends.last { plan.offers(ends.service, number) }
+    }
+}
+
+// It's good, and if the terms have holdings, each of its numbers is in one.
+pub spec fn is_acceptable(plan: Plan, terms: Terms, entry: [u8]) -> Bool {
+  is_good_entry(plan, terms, entry)
+    and ends_in(plan, terms, numbers_part(entry)) is some(ends)
+    and if terms.holdings is some(given) {
+      every number: Int {
+        if ends.first <= number <= ends.last { holds(given, number) }
+      }
     }
 }
 

@@ -1,7 +1,7 @@
 // Reads all of a request's entries, or says which are wrong.
 
 import ./entries { Reason, Terms, is_transferable, read_entry }
-import ./holdings
+import ./holdings { Held }
 import ./meaning
 import ./numbers { Range }
 import ./places { Place, find_entries }
@@ -67,7 +67,7 @@ pub spec fn has_good_holdings(plan: Plan, terms: Terms) -> Bool {
 }
 
 pub spec fn bad_places(plan: Plan, terms: Terms, text: [u8], places: [Place]) -> [Place] {
-  places.filter(place => not meaning.is_good_entry(plan, terms, place.bytes_in(text)))
+  places.filter(place => not meaning.is_acceptable(plan, terms, place.bytes_in(text)))
 }
 
 pub fn read_entries(plan: Plan, terms: Terms, text: [u8]) -> List<Entry> fails Refusal {
@@ -121,8 +121,9 @@ pub fn read_entries(plan: Plan, terms: Terms, text: [u8]) -> List<Entry> fails R
   }
 
   if not is_usable(terms.area_code, plan) { fail :bad_area_code }
+  var held: Held? = none
   if terms.holdings is some(given) {
-    _ = holdings.check(plan, given) catch problem { fail :bad_holding(problem.index) }
+    held = holdings.check(plan, given) catch problem { fail :bad_holding(problem.index) }
   }
 
   found = find_entries(text)
@@ -141,6 +142,11 @@ pub fn read_entries(plan: Plan, terms: Terms, text: [u8]) -> List<Entry> fails R
 
     listing = read_entry(plan, terms, written_at(text, place)) catch reason {
       problems.push(Problem { place, reason })
+      continue
+    }
+
+    if held?.lacks(listing.range) is some(missing) {
+      problems.push(Problem { place, reason: :not_held(missing) })
       continue
     }
 

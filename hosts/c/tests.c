@@ -87,6 +87,12 @@ static void test_the_reasons_keep_their_values(void) {
   CHECK(phonelist_Reason_service_not_allowed == 7);
   CHECK(phonelist_Reason_leaves_service == 8);
   CHECK(phonelist_Reason_misgrouped_end == 9);
+  CHECK(phonelist_Reason_not_held == 10);
+
+  CHECK(phonelist_Refusal_bad_area_code == 0);
+  CHECK(phonelist_Refusal_no_entries == 1);
+  CHECK(phonelist_Refusal_bad_entries == 2);
+  CHECK(phonelist_Refusal_bad_holding == 3);
 }
 
 static void test_running_out_of_memory_spares_the_plan(void) {

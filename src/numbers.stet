@@ -73,6 +73,39 @@ pub fn NumberSet.first_missing(self, range: Range) -> Number? {
   if held.last < range.last { held.last + 1 } else { none }
 }
 
+pub fn NumberSet.without(self, other: NumberSet) -> NumberSet {
+  claim every number: Int {
+    result.has(number) == (@has(number) and not other.has(number))
+  }
+
+  var left = List<Range>()
+  for range in @ranges { left.append(other.gaps_in(range)) }
+
+  NumberSet { ranges: left }
+}
+
+// Returns the parts of `range` that aren't in the set. It only visits the ranges that meet it.
+fn NumberSet.gaps_in(self, range: Range) -> List<Range> {
+  claim every number: Int {
+    any_has(result, number) == (range.has(number) and not @has(number))
+  }
+
+  claim every gap in result { range.first <= gap.first and gap.last <= range.last }
+  claim are_apart(result)
+
+  start = @ranges.partition_point(member => member.last < range.first)
+  var gaps = List<Range>(), next: Int = range.first
+  for at in start..@ranges.size {
+    member = @ranges[at]
+    if member.first > range.last { break }
+    if next < member.first { gaps.push(Range { first: next, last: member.first - 1 }) }
+    next = member.last + 1
+  }
+
+  if next <= range.last { gaps.push(Range { first: next, last: range.last }) }
+  gaps
+}
+
 // Counts the numbers in the set.
 pub fn NumberSet.size(self) -> Int {
   var total = 0

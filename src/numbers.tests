@@ -21,3 +21,27 @@ test "a set has just the numbers of its ranges" (ends: List<(Small, Small)>, a: 
 
   expect NumberSet.of(ranges).first_missing(asked) == missing
 }
+
+fn set_of(ends: [(Small, Small)]) -> NumberSet {
+  NumberSet.of(ends.map(((x, y)) => range(min(x, y), max(x, y))))
+}
+
+test "taking one set from another leaves the numbers that are only in the first" (
+  kept: List<(Small, Small)>,
+  removed: List<(Small, Small)>,
+) {
+  var left = List<Range>()
+  for number in 1..=40 {
+    is_kept = kept.any(((x, y)) => min(x, y) <= number <= max(x, y))
+    is_removed = removed.any(((x, y)) => min(x, y) <= number <= max(x, y))
+    if is_kept and not is_removed { left.push(range(number, number)) }
+  }
+
+  expect set_of(kept).without(set_of(removed)) == NumberSet.of(left)
+}
+
+test "a range that's taken away may split one range, or reach across several" {
+  set = set_of([(1, 9), (11, 19), (21, 29), (31, 39)])
+  expect set.without(set_of([(3, 3), (9, 22), (39, 40)])).ranges
+    == [range(1, 2), range(4, 8), range(23, 29), range(31, 38)]
+}

@@ -5,7 +5,7 @@ must only panic explicitly
 
 import ./src/blocks { Block }
 import ./src/entries { Terms }
-import ./src/holdings
+import ./src/holdings { Remainder }
 import ./src/meaning
 import ./src/numbers { NumberSet, Range }
 import ./src/overlaps { Overlap }
@@ -24,6 +24,8 @@ pub data Transfer {
   blocks: List<Block>,
   // The numbers that were listed more than once. The indexes are those of `entries`.
   overlaps: List<Overlap>,
+  // What's left behind. It's none just if the terms have no list of holdings.
+  remainder: Remainder?,
   // All of that for a person to read, with the ranges listed by service.
   text: Text,
 }
@@ -39,10 +41,14 @@ export fn read_request(plan: Plan, terms: Terms, text: [u8]) -> Transfer fails R
 
   // There's an entry for each one in the text.
   claim if succeeds {
-    requests.read_entries(plan, terms, text) returns read and read == result.entries
+    requests.check_terms(plan, terms) returns checked
+      and requests.read_entries(plan, terms, checked, text) returns read
+      and read == result.entries
   }
 
-  claim if requests.read_entries(plan, terms, text) succeeds { succeeds }
+  claim if requests.check_terms(plan, terms) returns checked {
+    if requests.read_entries(plan, terms, checked, text) succeeds { succeeds }
+  }
 
   // Each has the numbers that are written there, and its extension is kept apart from them.
   claim if succeeds {
@@ -128,16 +134,19 @@ export fn read_request(plan: Plan, terms: Terms, text: [u8]) -> Transfer fails R
       }
   }
 
-  listed = requests.read_entries(plan, terms, text)
+  held = requests.check_terms(plan, terms)
+  listed = requests.read_entries(plan, terms, held, text)
   ranges = listed.map(entry => entry.range)
   set = NumberSet.of(ranges)
   cover = blocks.cover(set)
   repeats = overlaps.find_overlaps(ranges)
+  remainder = held?.remainder_after(set)
   Transfer {
     entries: listed,
     ranges: set.ranges,
     blocks: cover,
     overlaps: repeats,
+    remainder,
     text: report.write(plan, listed, cover, repeats),
   }
 }

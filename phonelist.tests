@@ -371,3 +371,108 @@ test "an empty list holds nothing, and with no list nothing is checked" {
 test "a request with good holdings still has to list something" {
   expect read_against([the_hundred], "") fails Refusal.no_entries
 }
+
+fn remainder_of(given: [Holding], text: Str) -> Remainder {
+  read_against(given, text).remainder else panic("the holdings were given")
+}
+
+fn block(prefix: Int, free_digits: Int) -> Block { Block { prefix, free_digits } }
+
+// The blocks of one size, with each prefix from `first` to `last`.
+fn block_run(first: Int, last: Int, free_digits: Int) -> List<Block> {
+  List.filled_by(last - first + 1, at => block(first + at, free_digits))
+}
+
+expect read("555 0100").remainder is none
+
+test "half a holding leaves the other half" {
+  expect remainder_of([the_hundred], "020 555 0100-49") == Remainder {
+    ranges: [range(999_20_555_0150, 999_20_555_0199)],
+    blocks: block_run(999_20_555_015, 999_20_555_019, 1),
+    transferred_counts: [50],
+  }
+}
+
+test "a number with an extension takes just itself out of a holding" {
+  expect remainder_of([the_hundred], "555 0150 x7") == Remainder {
+    ranges: [range(999_20_555_0100, 999_20_555_0149), range(999_20_555_0151, 999_20_555_0199)],
+    blocks: block_run(999_20_555_010, 999_20_555_014, 1)
+      + block_run(999_20_555_0151, 999_20_555_0159, 0)
+      + block_run(999_20_555_016, 999_20_555_019, 1),
+    transferred_counts: [1],
+  }
+}
+
+const the_hundred_in_parts = [in_555(150, 199), in_555(100, 149), in_555(140, 159)]
+
+test "an entry may draw on several holdings, and a number counts once in each" {
+  transfer = read_against(the_hundred_in_parts, "555 0100-99, 555 0120")
+  expect transfer.blocks == [block(999_20_555_01, 2)]
+  expect transfer.overlaps
+    == [Overlap { earlier: 0, later: 1, range: range(999_20_555_0120, 999_20_555_0120) }]
+  expect transfer.remainder
+    == Remainder { ranges: [], blocks: [], transferred_counts: [50, 50, 20] }
+}
+
+const two_areas_and_premium_rate = [
+  holding(999_20_999_9990, 999_21_000_0009),
+  holding(999_900_123_000, 999_900_123_999),
+]
+
+test "a holding may span series, or be of a service that can't be transferred" {
+  expect remainder_of(two_areas_and_premium_rate, "020 999 9990-94") == Remainder {
+    ranges: [range(999_20_999_9995, 999_21_000_0009), range(999_900_123_000, 999_900_123_999)],
+    blocks: block_run(999_20_999_9995, 999_20_999_9999, 0)
+      + [block(999_21_000_000, 1), block(999_900_123, 3)],
+    transferred_counts: [5, 0],
+  }
+}
+
+fn any_spans(ends: [(Offset, Offset)], offset: Int) -> Bool {
+  ends.any(((a, b)) => min(a, b) <= offset <= max(a, b))
+}
+
+fn offsets_between(a: Offset, b: Offset) -> List<Int> {
+  List.filled_by((a - b).abs() + 1, at => min(a, b) + at)
+}
+
+fn holdings_of(ends: [(Offset, Offset)]) -> List<Holding> {
+  ends.map(((a, b)) => in_555(min(a, b), max(a, b)))
+}
+
+test "the entries that are refused are those found by trying each number" (
+  wishes: Wishes,
+  held: List<(Offset, Offset)>,
+) {
+  var expected = ""
+  for at, wish in wishes {
+    missing = offsets_between(wish.a, wish.b).filter(offset => not any_spans(held, offset))
+    lowest = missing.first() else continue
+    expected.add(
+      "line {at + 1}, column 1: the customer doesn't hold +999205550{lowest.zero_pad(3)}"
+    )
+    expected.add(if missing.size == 1 { "\n" } else { " and {missing.size - 1} more\n" })
+  }
+
+  request = wishes.map(wish => wish.text()).join("\n")
+  expect (explanation_against(holdings_of(held), request) else "") == expected
+}
+
+test "what's left behind is what's found by trying each number" (
+  wishes: Wishes,
+  others: List<(Offset, Offset)>,
+) {
+  // Each wish is held too, so that the request is accepted.
+  wished = wishes.map(wish => (wish.a, wish.b))
+  held = others + wished
+  request = wishes.map(wish => wish.text()).join("\n")
+  remainder = remainder_of(holdings_of(held), request)
+
+  left = offsets_between(0, 999)
+    .filter(offset => any_spans(held, offset) and not any_spans(wished, offset))
+    .map(offset => 999_20_555_0000 + offset)
+  expect remainder.ranges == NumberSet.of(left.map(number => range(number, number))).ranges
+  expect remainder.blocks == blocks.plain_cover(Set.of(left), 999_20_555_0, 3)
+  expect remainder.transferred_counts
+    == held.map(((a, b)) => offsets_between(a, b).count(offset => any_spans(wished, offset)))
+}

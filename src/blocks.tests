@@ -24,7 +24,7 @@ test "ranges that touch share a block" {
 }
 
 // Works down from a prefix, and takes it whole if all its numbers are wanted.
-fn plain_cover(wanted: Set<Int>, prefix: Int, free_digits: Int) -> List<Block> {
+pub fn plain_cover(wanted: Set<Int>, prefix: Int, free_digits: Int) -> List<Block> {
   size = 10.pow(free_digits)
   if every number in prefix * size..(prefix + 1) * size { wanted.has(number) } {
     return [Block { prefix, free_digits }]

@@ -1,5 +1,6 @@
-// The numbers that the registry says a customer holds.
+// The numbers that the registry says a customer holds, and what a transfer leaves of them.
 
+import ./blocks { Block }
 import ./counts { CountedSet }
 import ./numbers { Number, NumberSet, Range }
 import ./plans { Plan }
@@ -70,4 +71,25 @@ pub data NotHeld { lowest: Number, count: Int }
 pub fn Held.lacks(self, range: Range) -> NotHeld? {
   lowest = try @joined.set.first_missing(range)
   NotHeld { lowest, count: range.size() - @joined.count_in(range) }
+}
+
+// What a transfer leaves of the customer's holdings.
+pub data Remainder {
+  // The held numbers that aren't transferred, lowest first, as ranges that neither overlap nor
+  // touch.
+  ranges: List<Range>,
+  // The fewest prefixes that cover exactly those numbers, in the same order.
+  blocks: List<Block>,
+  // For each holding, in the order given, how many of its numbers are transferred.
+  transferred_counts: List<Int>,
+}
+
+pub fn Held.remainder_after(self, transferred: NumberSet) -> Remainder {
+  left = @joined.set.without(transferred)
+  counted = CountedSet.of(transferred)
+  Remainder {
+    ranges: left.ranges,
+    blocks: blocks.cover(left),
+    transferred_counts: @ranges.map(range => counted.count_in(range)),
+  }
 }

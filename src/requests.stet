@@ -66,11 +66,39 @@ pub spec fn has_good_holdings(plan: Plan, terms: Terms) -> Bool {
   if terms.holdings is some(given) { holdings.are_good(plan, given) } else { true }
 }
 
+pub spec fn is_from_terms(held: Held?, terms: Terms) -> Bool {
+  if terms.holdings is some(given) {
+    held is some(checked) and checked.is_from(given)
+  } else {
+    held is none
+  }
+}
+
+// Checks the registry's side of a request, and returns what the customer holds if the terms say.
+pub fn check_terms(plan: Plan, terms: Terms) -> Held? fails Refusal {
+  claim if not has_good_area_code(plan, terms) {
+    fails :bad_area_code
+  } else if has_good_holdings(plan, terms) {
+    succeeds and is_from_terms(result, terms)
+  } else {
+    fails :bad_holding(index)
+      and terms.holdings is some(given)
+      and holdings.is_first_bad(plan, given, index)
+  }
+
+  if not is_usable(terms.area_code, plan) { fail :bad_area_code }
+  given = try terms.holdings
+  holdings.check(plan, given) catch bad { fail :bad_holding(bad.index) }
+}
+
 pub spec fn bad_places(plan: Plan, terms: Terms, text: [u8], places: [Place]) -> [Place] {
   places.filter(place => not meaning.is_acceptable(plan, terms, place.bytes_in(text)))
 }
 
-pub fn read_entries(plan: Plan, terms: Terms, text: [u8]) -> List<Entry> fails Refusal {
+pub fn read_entries(plan: Plan, terms: Terms, held: Held?, text: [u8]) -> List<Entry>
+    fails Refusal {
+  proved require has_good_area_code(plan, terms) and is_from_terms(held, terms)
+
   // Nothing is skipped: each place has its entry, with the numbers that are written there.
   claim if succeeds { result.map(entry => entry.place) == find_entries(text) }
   claim if succeeds {
@@ -103,27 +131,12 @@ pub fn read_entries(plan: Plan, terms: Terms, text: [u8]) -> List<Entry> fails R
 
   // A request is refused just when something is wrong with it, and each bad entry is pointed out.
   spec bad = bad_places(plan, terms, text, find_entries(text))
-  claim (fails :bad_area_code) == not has_good_area_code(plan, terms)
-  claim (fails :bad_holding(_))
-    == (has_good_area_code(plan, terms) and not has_good_holdings(plan, terms))
-  claim if fails :bad_holding(index) {
-    terms.holdings is some(given) and holdings.is_first_bad(plan, given, index)
-  }
-
-  claim if has_good_area_code(plan, terms) and has_good_holdings(plan, terms) {
-    if find_entries(text).size == 0 {
-      fails :no_entries
-    } else if bad.size == 0 {
-      succeeds
-    } else {
-      fails :bad_entries(problems) and problems.map(problem => problem.place) == bad
-    }
-  }
-
-  if not is_usable(terms.area_code, plan) { fail :bad_area_code }
-  var held: Held? = none
-  if terms.holdings is some(given) {
-    held = holdings.check(plan, given) catch problem { fail :bad_holding(problem.index) }
+  claim if find_entries(text).size == 0 {
+    fails :no_entries
+  } else if bad.size == 0 {
+    succeeds
+  } else {
+    fails :bad_entries(problems) and problems.map(problem => problem.place) == bad
   }
 
   found = find_entries(text)

@@ -147,6 +147,6 @@ export fn read_request(plan: Plan, terms: Terms, text: [u8]) -> Transfer fails R
     blocks: cover,
     overlaps: repeats,
     remainder,
-    text: report.write(plan, listed, cover, repeats),
+    text: report.write(plan, listed, cover, repeats, remainder),
   }
 }

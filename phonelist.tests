@@ -476,3 +476,80 @@ test "what's left behind is what's found by trying each number" (
   expect remainder.transferred_counts
     == held.map(((a, b)) => offsets_between(a, b).count(offset => any_spans(wished, offset)))
 }
+
+test "the text ends with the ranges and the blocks that are left behind" {
+  expect read_against([the_hundred], "020 555 0100-49").text == """
+    50 geographic numbers:
+      +999 20 555 0100 to +999 20 555 0149
+    5 prefix blocks:
+      +999 20 555 010x
+      +999 20 555 011x
+      +999 20 555 012x
+      +999 20 555 013x
+      +999 20 555 014x
+    Left behind, 50 numbers:
+      +999 20 555 0150 to +999 20 555 0199
+    Left behind, 5 prefix blocks:
+      +999 20 555 015x
+      +999 20 555 016x
+      +999 20 555 017x
+      +999 20 555 018x
+      +999 20 555 019x
+
+    """
+}
+
+// What holdings add to the text that the request has without them.
+fn added_text(given: [Holding], request: Str) -> Text? {
+  read_against(given, request).text.strip_prefix(read(request).text)
+}
+
+test "what's left behind follows the extensions" {
+  expect added_text([the_hundred], "555 0150 x7") is some(added) and added.starts_with("""
+    Left behind, 99 numbers:
+      +999 20 555 0100 to +999 20 555 0149
+      +999 20 555 0151 to +999 20 555 0199
+    Left behind, 18 prefix blocks:
+    """)
+}
+
+test "one line says that nothing is left behind" {
+  expect added_text(the_hundred_in_parts, "555 0100-99, 555 0120") == "Nothing is left behind.\n"
+}
+
+test "one number that's left behind is written in the singular" {
+  expect added_text([the_hundred], "555 0100-98") == """
+    Left behind, 1 number:
+      +999 20 555 0199
+    Left behind, 1 prefix block:
+      +999 20 555 0199
+
+    """
+}
+
+test "what's left behind isn't divided by service" {
+  expect added_text(two_areas_and_premium_rate, "020 999 9990-94") == """
+    Left behind, 1,015 numbers:
+      +999 20 999 9995 to +999 21 000 0009
+      +999 900 123 000 to +999 900 123 999
+    Left behind, 7 prefix blocks:
+      +999 20 999 9995
+      +999 20 999 9996
+      +999 20 999 9997
+      +999 20 999 9998
+      +999 20 999 9999
+      +999 21 000 000x
+      +999 900 123 xxx
+
+    """
+
+  geographic_and_nomadic = holding(999_23_999_9989, 999_24_000_0009)
+  expect added_text([geographic_and_nomadic], "023 999 9989") == """
+    Left behind, 20 numbers:
+      +999 23 999 9990 to +999 24 000 0009
+    Left behind, 2 prefix blocks:
+      +999 23 999 999x
+      +999 24 000 000x
+
+    """
+}

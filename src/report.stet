@@ -1,12 +1,19 @@
 // Writes an accepted request for a person to read.
 
 import ./blocks { Block }
+import ./holdings { Remainder }
 import ./numbers { NumberSet, Range }
 import ./overlaps { Overlap }
 import ./plans { Plan, Service }
 import ./requests { Entry }
 
-pub fn write(plan: Plan, entries: [Entry], blocks: [Block], overlaps: [Overlap]) -> Text {
+pub fn write(
+  plan: Plan,
+  entries: [Entry],
+  blocks: [Block],
+  overlaps: [Overlap],
+  remainder: Remainder?,
+) -> Text {
   proved require every overlap in overlaps {
     overlap.earlier < entries.size and overlap.later < entries.size
   }
@@ -14,8 +21,7 @@ pub fn write(plan: Plan, entries: [Entry], blocks: [Block], overlaps: [Overlap])
   var text = ""
   for service in Service.all { add_service(edit text, plan, entries, service) }
 
-  text.add("{blocks.size.with_noun("prefix block", "prefix blocks")}:\n")
-  for block in blocks { text.add("  {plan.format_block(block)}\n") }
+  add_blocks(edit text, plan, blocks)
 
   if not overlaps.is_empty() { text.add("Listed more than once:\n") }
   for overlap in overlaps {
@@ -36,6 +42,7 @@ pub fn write(plan: Plan, entries: [Entry], blocks: [Block], overlaps: [Overlap])
     )
   }
 
+  if remainder is some(left) { add_remainder(edit text, plan, left) }
   text
 }
 
@@ -50,6 +57,24 @@ fn add_service(edit text: Text, plan: Plan, entries: [Entry], service: Service) 
 
   text.add("{set.size().with_noun("{service.title} number", "{service.title} numbers")}:\n")
   for range in set.ranges { text.add("  {format_range(plan, range)}\n") }
+}
+
+fn add_blocks(edit text: Text, plan: Plan, blocks: [Block]) {
+  text.add("{blocks.size.with_noun("prefix block", "prefix blocks")}:\n")
+  for block in blocks { text.add("  {plan.format_block(block)}\n") }
+}
+
+fn add_remainder(edit text: Text, plan: Plan, remainder: Remainder) {
+  if remainder.ranges.is_empty() {
+    text.add("Nothing is left behind.\n")
+    return
+  }
+
+  text.add("Left behind, {NumberSet.of(remainder.ranges).size().with_noun("number")}:\n")
+  for range in remainder.ranges { text.add("  {format_range(plan, range)}\n") }
+
+  text.add("Left behind, ")
+  add_blocks(edit text, plan, remainder.blocks)
 }
 
 // Both ends are written in full, so that nobody has to expand anything to check them.

@@ -13,9 +13,10 @@ compile() {
 }
 
 # Takes an area code and a request, and then the exit code and the output that they should give.
+# The path of a file of holdings may follow.
 expect() {
   status=0
-  output=$(printf "$2" | "$work/check_transfer" "$1" 2>&1) || status=$?
+  output=$(printf "$2" | "$work/check_transfer" "$1" ${5+"$5"} 2>&1) || status=$?
   if [ "$status" != "$3" ] || [ "$output" != "$4" ]; then
     printf 'For %s, it exited with %s and printed:\n%s\n' "$2" "$status" "$output"
     exit 1
@@ -52,6 +53,72 @@ expect 20 '555 0100\000\377' 1 \
   'line 1, column 1: expected a number, or two with one dash between them for a range'
 expect 20 '' 1 'the request lists no numbers'
 expect 2o '555 0100' 1 'the area code has to be digits, in a plan that has a trunk prefix'
+
+# Takes what a file of holdings has in it, and then the same as `expect`.
+expect_against() {
+  printf -- "$1" > "$work/holdings"
+  shift
+  expect "$@" "$work/holdings"
+}
+
+hundred='999205550100 999205550199\n'
+
+expect_against "$hundred" 20 '020 555 0100-49' 0 \
+'50 geographic numbers:
+  +999 20 555 0100 to +999 20 555 0149
+5 prefix blocks:
+  +999 20 555 010x
+  +999 20 555 011x
+  +999 20 555 012x
+  +999 20 555 013x
+  +999 20 555 014x
+Left behind, 50 numbers:
+  +999 20 555 0150 to +999 20 555 0199
+Left behind, 5 prefix blocks:
+  +999 20 555 015x
+  +999 20 555 016x
+  +999 20 555 017x
+  +999 20 555 018x
+  +999 20 555 019x'
+
+expect_against ' 999205550150\t999205550199 \r\n999205550100  999205550149' '' '020 555 0100-99' 0 \
+'100 geographic numbers:
+  +999 20 555 0100 to +999 20 555 0199
+1 prefix block:
+  +999 20 555 01xx
+Nothing is left behind.'
+
+expect_against "$hundred" 20 \
+  '020 555 0100 to 020 556 0149\n020 555 0195-05\n0900 123 456\n555 0200 x1\n' 1 \
+"line 1, column 1: the customer doesn't hold +999205550200 and 9949 more
+line 2, column 1: the range ends below its start
+line 3, column 1: this transfer can't include premium-rate numbers
+line 4, column 1: the customer doesn't hold +999205550200"
+
+expect_against '' 20 '555 0100' 1 "line 1, column 1: the customer doesn't hold +999205550100"
+
+for holding in '999205550300 999205550299' '999219999990 999220000000' '0 5' \
+  '999205550100 9223372036854775807'; do
+  for request in '555 0100' ''; do
+    expect_against "$hundred$holding\n" 20 "$request" 2 \
+      "holding 2 isn't a range of the plan's numbers"
+  done
+done
+
+expect_against '0 5\n' 2o '555 0100' 1 \
+  'the area code has to be digits, in a plan that has a trunk prefix'
+
+# The last of these would be 999205550199 if it wrapped around at 64 bits.
+for line in '' '999205550100' '999205550100\n999205550199' '999205550100 999205550199 7' \
+  '999205550100-999205550199' '+999205550100 +999205550199' '0999205550100 0999205550199' \
+  '999205550100 999205550199\000' '999205550100 18446745072915101815'; do
+  expect_against "$hundred$line\n" 20 '555 0100' 2 \
+    "line 2 of the holdings isn't two numbers, as in 999205550100 999205550199"
+done
+
+expect 20 '555 0100' 2 "can't read the holdings: No such file or directory" "$work/missing"
+expect 20 '555 0100' 2 "can't read the holdings: No such file or directory" ''
+expect 20 '555 0100' 2 "can't read the holdings: Is a directory" "$work"
 
 compile tests
 "$work/tests"

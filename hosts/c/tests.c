@@ -5,6 +5,7 @@
 #include <stdio.h>
 #include <stdlib.h>
 #include <string.h>
+#include <time.h>
 
 #include "sample_plan.h"
 
@@ -198,6 +199,70 @@ static void test_a_million_wide_ranges_in_a_large_plan(void) {
   free(request);
 }
 
+enum { MANY = 100000 };
+
+static const int64_t area_20 = 999200000000;
+
+// Reads a request against MANY holdings. Trying each pair would take far longer than this allows.
+static phonelist_TransferOrRefusal read_in_time(const phonelist_Plan *against, phonelist_Holding *holdings,
+                                                const char *request) {
+  phonelist_Terms with_holdings = terms;
+  with_holdings.holdings.is_some = true;
+  with_holdings.holdings.value = (phonelist_HoldingList){.data = holdings, .size = MANY};
+
+  clock_t start = clock();
+  phonelist_TransferOrRefusal answer = phonelist_read_request(against, &with_holdings, bytes(request));
+  CHECK(clock() - start < 5 * CLOCKS_PER_SEC);
+  return answer;
+}
+
+static void test_each_entry_spans_all_the_holdings(void) {
+  static phonelist_Holding holdings[MANY];
+  static char request[MANY * LINE_SIZE];
+  char *end = request;
+  for (int64_t i = 0; i < MANY; i++) {
+    int64_t first = area_20 + i * 7919 % MANY * 100;
+    holdings[i] = (phonelist_Holding){.first = first, .last = first + 98};
+    end += sprintf(end, "020 0000000-9999999\n");
+  }
+
+  phonelist_TransferOrRefusal answer = read_in_time(&plan, holdings, request);
+  CHECK(answer.kind == phonelist_TransferOrRefusal_failed);
+  CHECK(answer.failed.kind == phonelist_Refusal_bad_entries && answer.failed.bad_entries.size == MANY);
+  for (size_t i = 0; i < MANY; i++) {
+    phonelist_Reason reason = answer.failed.bad_entries.data[i].reason;
+    CHECK(reason.kind == phonelist_Reason_not_held);
+    CHECK(reason.not_held.lowest == area_20 + 99 && reason.not_held.count == MANY);
+  }
+  phonelist_drop_Refusal(&answer.failed);
+}
+
+// Each holding also crosses all of the plan's series, whose services alternate.
+static void test_each_holding_spans_all_the_entries(void) {
+  static char patterns[MANY][LINE_SIZE], request[MANY * LINE_SIZE];
+  static phonelist_Series series[MANY];
+  static phonelist_Holding holdings[MANY];
+  char *end = request;
+  for (int i = 0; i < MANY; i++) {
+    size_t size = sprintf(patterns[i], "20 %05dxx", i);
+    series[i] = (phonelist_Series){{.data = patterns[i], .size = size}, portable_services[i % 2]};
+    holdings[i] = (phonelist_Holding){.first = area_20, .last = area_20 + 9999999};
+    end += sprintf(end, "020 %05d00-89\n", i * 7919 % MANY);
+  }
+  phonelist_Plan large = new_plan(series, MANY);
+
+  phonelist_TransferOrRefusal answer = read_in_time(&large, holdings, request);
+  CHECK(answer.kind == phonelist_TransferOrRefusal_ok && answer.ok.remainder.is_some);
+  phonelist_Remainder left = answer.ok.remainder.value;
+  CHECK(left.ranges.size == MANY && left.blocks.size == MANY && left.transferred_counts.size == MANY);
+  for (int i = 0; i < MANY; i++) {
+    CHECK(left.blocks.data[i].prefix == area_20 / 10 + i * 10 + 9 && left.blocks.data[i].free_digits == 1);
+    CHECK(left.transferred_counts.data[i] == 90 * MANY);
+  }
+  phonelist_drop_Transfer(&answer.ok);
+  phonelist_drop_Plan(&large);
+}
+
 int main(void) {
   plan = new_plan(sample_series, COUNT(sample_series));
   test_nothing_points_into_the_arguments();
@@ -208,5 +273,7 @@ int main(void) {
   test_threads_share_a_plan();
   test_a_million_shuffled_ranges_become_one_block();
   test_a_million_wide_ranges_in_a_large_plan();
+  test_each_entry_spans_all_the_holdings();
+  test_each_holding_spans_all_the_entries();
   phonelist_drop_Plan(&plan);
 }

@@ -4,6 +4,7 @@
 must only panic explicitly
 
 import ./src/blocks { Block }
+import ./src/counts { count_between }
 import ./src/entries { Terms }
 import ./src/holdings { Remainder }
 import ./src/meaning
@@ -131,6 +132,35 @@ export fn read_request(plan: Plan, terms: Terms, text: [u8]) -> Transfer fails R
     overlaps.reports_all(result.overlaps, result.entries.map(entry => entry.range))
       and every overlap in result.overlaps {
         overlap.is_real(result.entries.map(entry => entry.range))
+      }
+  }
+
+  // No number is transferred that the customer doesn't hold.
+  claim if succeeds and terms.holdings is some(given) {
+    every number: Int {
+      if blocks.covers(result.blocks, number) { holdings.holds(given, number) }
+    }
+  }
+
+  // Each held number is transferred or left behind, never both, and no other number is either.
+  claim if succeeds and terms.holdings is some(given) {
+    result.remainder is some(left) and every number: Int {
+      Int(blocks.covers(result.blocks, number)) + Int(blocks.covers(left.blocks, number))
+        == Int(holdings.holds(given, number))
+    }
+  }
+
+  claim if succeeds and terms.holdings is none { result.remainder is none }
+
+  // The ranges and the blocks left behind have the same numbers, and no fewer blocks would do.
+  claim if succeeds and result.remainder is some(left) { left.is_exact_and_fewest() }
+
+  // Each holding's count is how many of its numbers are transferred.
+  claim if succeeds and terms.holdings is some(given) {
+    result.remainder is some(left)
+      and left.transferred_counts.size == given.size
+      and every at, holding in given {
+        left.transferred_counts[at] == count_between(result.ranges, holding.first, holding.last + 1)
       }
   }
 

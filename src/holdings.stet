@@ -1,7 +1,7 @@
 // The numbers that the registry says a customer holds, and what a transfer leaves of them.
 
 import ./blocks { Block }
-import ./counts { CountedSet }
+import ./counts { CountedSet, count_between }
 import ./numbers { Number, NumberSet, Range }
 import ./plans { Plan }
 
@@ -35,10 +35,14 @@ pub data BadHolding { index: Size }
 pub type Held { ranges: List<Range>, joined: CountedSet }
   claim every number: Int { @joined.set.has(number) == numbers.any_has(@ranges, number) }
 
+pub spec fn Held.has(self, number: Int) -> Bool { @joined.set.has(number) }
+
 pub spec fn Held.is_from(self, holdings: [Holding]) -> Bool {
-  @ranges.size == holdings.size and every at, range in @ranges {
-    range.first == holdings[at].first and range.last == holdings[at].last
-  }
+  (every number: Int { @has(number) == holds(holdings, number) })
+    and @ranges.size == holdings.size
+    and every at, range in @ranges {
+      range.first == holdings[at].first and range.last == holdings[at].last
+    }
 }
 
 pub fn check(plan: Plan, holdings: [Holding]) -> Held fails BadHolding {
@@ -59,6 +63,8 @@ fn Holding.range_in(self, plan: Plan) -> Range? {
   claim (result is not none) == @is_good(plan)
   claim if result is some(range) { range.first == @first and range.last == @last }
 
+  proof plans.plan_has_only_numbers(plan, @first)
+  proof plans.plan_has_only_numbers(plan, @last)
   if @last < @first { return none }
   range = Range { first: try Number.of(@first), last: try Number.of(@last) }
   if plan.has_all(range) { range } else { none }
@@ -69,6 +75,10 @@ pub data NotHeld { lowest: Number, count: Int }
 
 // Returns none if the customer holds all of `range`.
 pub fn Held.lacks(self, range: Range) -> NotHeld? {
+  claim (result is none) == every number: Int {
+    if range.has(number) { @has(number) }
+  }
+
   lowest = try @joined.set.first_missing(range)
   NotHeld { lowest, count: range.size() - @joined.count_in(range) }
 }
@@ -84,7 +94,32 @@ pub data Remainder {
   transferred_counts: List<Int>,
 }
 
+pub spec fn Remainder.is_exact_and_fewest(self) -> Bool {
+  numbers.are_apart(@ranges)
+    and blocks.are_ascending(@blocks)
+    and (every number: Int {
+      blocks.covers(@blocks, number) == numbers.any_has(@ranges, number)
+    })
+    and every others: List<Block> {
+      if every number: Int {
+        blocks.covers(others, number) == blocks.covers(@blocks, number)
+      } {
+        @blocks.size <= others.size
+      }
+    }
+}
+
 pub fn Held.remainder_after(self, transferred: NumberSet) -> Remainder {
+  claim every number: Int {
+    blocks.covers(result.blocks, number) == (@has(number) and not transferred.has(number))
+  }
+
+  claim result.is_exact_and_fewest()
+  claim result.transferred_counts.size == @ranges.size
+  claim every at, range in @ranges {
+    result.transferred_counts[at] == count_between(transferred.ranges, range.first, range.last + 1)
+  }
+
   left = @joined.set.without(transferred)
   counted = CountedSet.of(transferred)
   Remainder {

@@ -189,6 +189,10 @@ pub spec fn Plan.has(self, number: Int) -> Bool {
   any series in @series() { series.has(@dialing.country_code, number) }
 }
 
+pub proof fn plan_has_only_numbers(plan: Plan, number: Int) {
+  claim if plan.has(number) { 1 <= number <= 999_999_999_999_999 }
+}
+
 // No number is of two services, so one that may not be transferred can't pass as one that may.
 pub proof fn number_has_one_service(plan: Plan, number: Int, a: Service, b: Service) {
   require plan.offers(a, number), plan.offers(b, number)

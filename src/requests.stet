@@ -158,7 +158,9 @@ pub fn read_entries(plan: Plan, terms: Terms, held: Held?, text: [u8]) -> List<E
       continue
     }
 
-    if held?.lacks(listing.range) is some(missing) {
+    lacking = held?.lacks(listing.range)
+    prove (lacking is none) == meaning.is_acceptable(plan, terms, place.bytes_in(text))
+    if lacking is some(missing) {
       problems.push(Problem { place, reason: :not_held(missing) })
       continue
     }

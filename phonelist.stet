@@ -89,6 +89,10 @@ export fn read_request(plan: Plan, terms: Terms, text: [u8]) -> Transfer fails R
       == requests.bad_places(plan, terms, text, find_entries(text))
   }
 
+  claim if fails :bad_entries(problems) {
+    every problem in problems { problem.tells_what_is_not_held(plan, terms, text) }
+  }
+
   // Only a bad area code comes before a bad holding, and the first one is pointed out.
   claim (fails :bad_holding(_))
     == (requests.has_good_area_code(plan, terms) and not requests.has_good_holdings(plan, terms))

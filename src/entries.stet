@@ -109,6 +109,9 @@ pub fn read_entry(plan: Plan, terms: Terms, entry: [u8]) -> Listing fails Reason
     not has_misgrouped_end(plan, terms, syntax.before_extension(entry))
   }
 
+  // Holdings are checked afterward, once an entry is otherwise good.
+  claim never fails :not_held(_)
+
   numbers = syntax.before_extension(entry)
   prove numbers == meaning.numbers_part(entry)
   var extension = ""

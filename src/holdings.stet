@@ -73,10 +73,30 @@ fn Holding.range_in(self, plan: Plan) -> Range? {
 // The numbers of an entry that are in no holding. The count includes the lowest.
 pub data NotHeld { lowest: Number, count: Int }
 
+pub spec fn NotHeld.is_true_of(self, holdings: [Holding], first: Int, last: Int) -> Bool {
+  first <= @lowest <= last
+    and not holds(holdings, @lowest)
+    and (every number in first..@lowest { holds(holdings, number) })
+    and @count == range_list(first, last + 1).count(number => not holds(holdings, number))
+}
+
 // Returns none if the customer holds all of `range`.
 pub fn Held.lacks(self, range: Range) -> NotHeld? {
   claim (result is none) == every number: Int {
     if range.has(number) { @has(number) }
+  }
+
+  claim every holdings: List<Holding> {
+    if @is_from(holdings) and result is some(missing) {
+      missing.is_true_of(holdings, range.first, range.last)
+    }
+  } by {
+    counts.count_of_others(
+      @joined.set.ranges,
+      range.first,
+      range.last + 1,
+      number => not holds(holdings, number),
+    )
   }
 
   lowest = try @joined.set.first_missing(range)

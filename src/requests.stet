@@ -26,6 +26,17 @@ pub spec fn Entry.is_as_written(self, plan: Plan, terms: Terms, text: [u8]) -> B
 
 pub data Problem { place: Place, reason: Reason }
 
+// Its reason is `not_held` just if its entry is otherwise good, and then has the true lowest number
+// and count.
+pub spec fn Problem.tells_what_is_not_held(self, plan: Plan, terms: Terms, text: [u8]) -> Bool {
+  written = @place.bytes_in(text)
+  :not_held(missing) = @reason else return not meaning.is_good_entry(plan, terms, written)
+  meaning.is_good_entry(plan, terms, written)
+    and terms.holdings is some(given)
+    and meaning.ends_in(plan, terms, meaning.numbers_part(written)) is some(ends)
+    and missing.is_true_of(given, ends.first, ends.last)
+}
+
 // Why a request was refused. None of it is transferred then. A case's position is its value in C,
 // so a new one goes last.
 pub type Refusal =
@@ -139,6 +150,10 @@ pub fn read_entries(plan: Plan, terms: Terms, held: Held?, text: [u8]) -> List<E
     fails :bad_entries(problems) and problems.map(problem => problem.place) == bad
   }
 
+  claim if fails :bad_entries(problems) {
+    every problem in problems { problem.tells_what_is_not_held(plan, terms, text) }
+  }
+
   found = find_entries(text)
   if found.is_empty() { fail :no_entries }
 
@@ -146,6 +161,7 @@ pub fn read_entries(plan: Plan, terms: Terms, held: Held?, text: [u8]) -> List<E
   for at, place in found {
     invariant if problems.is_empty() { accepted.map(entry => entry.place) == found[..at] }
     invariant problems.map(problem => problem.place) == bad_places(plan, terms, text, found[..at])
+    invariant every problem in problems { problem.tells_what_is_not_held(plan, terms, text) }
     invariant every entry in accepted {
       entry.is_as_written(plan, terms, text)
         and meaning.never_rolls_over(plan, terms, entry.place.bytes_in(text), entry.range)

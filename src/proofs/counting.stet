@@ -31,3 +31,12 @@ proof fn count_before_next(ranges: [Range], at: Size, limit: Int) {
   prove count_between(ranges, start, end) == end - start
   prove count_between(ranges, end, limit) == 0
 }
+
+// The numbers that aren't in the ranges are all the rest.
+pub proof fn count_of_others(ranges: [Range], from: Int, to: Int, is_other: fn(Int) -> Bool) {
+  require from <= to, every number: Int { is_other(number) != numbers.any_has(ranges, number) }
+  decreases to - from
+  claim range_list(from, to).count(is_other) == to - from - count_between(ranges, from, to)
+
+  if from < to { count_of_others(ranges, from, to - 1, is_other) }
+}

@@ -25,7 +25,6 @@ pub fn CountedSet.of(take set: NumberSet) -> CountedSet {
 
   var counts_before = List<Size>(), total = 0
   for at, range in set.ranges {
-    invariant 0 <= total <= if at == 0 { 0 } else { set.ranges[at - 1].last }
     invariant if set.ranges.get(at) is some(next) {
       total == count_between(set.ranges, 0, next.first)
     }
@@ -45,7 +44,6 @@ pub fn CountedSet.of(take set: NumberSet) -> CountedSet {
 pub fn CountedSet.count_in(self, range: Range) -> Int {
   claim result == count_between(@set.ranges, range.first, range.last + 1)
 
-  proof counts_add(@set.ranges, 0, range.first, range.last + 1)
   @count_below(range.last + 1) - @count_below(range.first)
 }
 

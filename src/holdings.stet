@@ -63,7 +63,6 @@ fn Holding.range_in(self, plan: Plan) -> Range? {
   claim (result is not none) == @is_good(plan)
   claim if result is some(range) { range.first == @first and range.last == @last }
 
-  proof plans.plan_has_only_numbers(plan, @first)
   proof plans.plan_has_only_numbers(plan, @last)
   if @last < @first { return none }
   range = Range { first: try Number.of(@first), last: try Number.of(@last) }

@@ -2,7 +2,8 @@
 
 A library for C that reads the phone numbers and ranges in a transfer request, checks them against a
 numbering plan, and returns sorted ranges, overlaps, readable text and the fewest prefix blocks that
-cover exactly those numbers.
+cover exactly those numbers. Given the customer's holdings, it also refuses numbers that aren't held,
+and says what's left behind.
 
 ## Try it
 Build the library and its small caller, which has a made-up plan in `hosts/c/sample_plan.h`:
@@ -10,7 +11,7 @@ Build the library and its small caller, which has a made-up plan in `hosts/c/sam
     stet release phonelist.stet --lib c -o dist/c
     cc -O2 -iquote dist/c hosts/c/check_transfer.c dist/c/*.c dist/c/libphonelist.a -pthread -o dist/check_transfer
 
-Its argument is the customer's area code.
+Its first argument is the customer's area code, which may be empty.
 
     $ printf '020 555 0100-49, 555 0150 to 555 0210\n+999 20 555 0120 ext. 7\n' | dist/check_transfer 20
     111 geographic numbers:
@@ -27,6 +28,26 @@ Its argument is the customer's area code.
     $ echo '020 555 0195-05, 0900 123 456' | dist/check_transfer 20
     line 1, column 1: the range ends below its start
     line 1, column 18: this transfer can't include premium-rate numbers
+
+An optional second argument is a file of the customer's holdings, with a first and a last number on
+each line. An empty file means that the customer holds nothing.
+
+    $ echo '999205550100 999205550299' > dist/holdings.txt
+    $ echo '020 555 0100-99' | dist/check_transfer 20 dist/holdings.txt
+    100 geographic numbers:
+      +999 20 555 0100 to +999 20 555 0199
+    1 prefix block:
+      +999 20 555 01xx
+    Left behind, 100 numbers:
+      +999 20 555 0200 to +999 20 555 0299
+    Left behind, 1 prefix block:
+      +999 20 555 02xx
+
+    $ echo '020 555 0100 to 020 556 0149' | dist/check_transfer 20 dist/holdings.txt
+    line 1, column 1: the customer doesn't hold +999205550300 and 9849 more
+
+It exits with 0 if the request is accepted, and 1 if it's refused. It exits with 2 if the request
+couldn't be checked, as when the file is unreadable, a line isn't two numbers or a holding is bad.
 
 ## What a request may say
 Entries are separated by line ends, commas or semicolons. Spaces, dots and parentheses may group digits.
@@ -45,26 +66,51 @@ or in the plan's pattern. Whole groups must match, the end's first one too. So `
 and `+999205550100 to 555 0149` are accepted, and `020 555 0100 to 555 014` and `020 555 0100-49 12`
 are refused.
 
-A slip in an end of one group can't be seen: `020 555 0100-555014` is accepted as 4,915 numbers. Nor
-can one that happens to line up: `0800 000 100-149 123` ends at `0800 149 123`, even if 123 was meant
-as an extension.
-
 A dash always marks a range, so `020-555-0100` is refused. NOTES.md says why, and has the finer rules.
+
+### Limits
+A request is read as it's written, so some slips are accepted. **Holdings catch a slip only when it
+reaches a number that isn't held.**
+- There's no limit on a range's size. `020 555 0100-555014` is 4,915 numbers, and
+  `0800 000 100-149 123` ends at `0800 149 123`, even if 123 was meant as an extension.
+- A whole end needn't line up, even if it's local. With the pattern `209xxxxxx` and the area code 20,
+  `020 900 0100 to 90149 12` is 14,813 numbers.
+- A comma always ends an entry. In area 345, `0345 1200,1234` is two numbers, even if 1234 was meant
+  as an extension.
+- Where digits can be read as two numbers of the plan, one reading wins with no warning. Digits that
+  begin with the trunk prefix are never local, and after a country code that prefix is dropped only if
+  the digits don't begin a series as they stand.
+- The plan lists no area codes. The terms' area code is just digits that go in front, and a start is
+  in that area if it begins with them. So in area 20, with `208 xxx xxx` and `20 9xx xxxx`,
+  `0208 999 100 to 999 1499` is 992,400 numbers.
+- Parentheses needn't close, so `555 01 (49` is `555 0149`.
 
 ## Calling it
 Start from `hosts/c/check_transfer.c`. The generated `phonelist.h` documents every type.
 
 1. `phonelist_Plan_new` checks a plan: a country code, the trunk and international prefixes, and rows
    such as `20 xxx xxxx`, each with a service. Make it once. Threads may share it.
-2. `phonelist_read_request` takes the plan, the terms (an area code and the allowed services) and the
-   request's bytes. It gives a `Transfer`, or a `Refusal` with the place and reason of each bad entry.
+2. `phonelist_read_request` takes the plan, the terms (an area code, the allowed services and any
+   holdings) and the request's bytes. It gives a `Transfer`, or a `Refusal` with the place and reason
+   of each bad entry.
 3. A number is an `int64_t` of its international digits, such as 999205550100. A block is a `prefix`
    and a count of `free_digits`, so 9992055501 and 2 are `+999 20 555 01xx`.
+
+To give holdings, set `terms.holdings.is_some`, and put the list in its `value`. They may come in any
+order, touch, overlap and span services. If the field is left zero, there's no list, and no check.
+- A holding that ends below its start, or has a number that isn't in the plan, gives the refusal
+  `bad_holding`, with the first one's index, counted from 0.
+- An entry that's otherwise good, but has numbers in no holding, gets the reason `not_held`, with the
+  `lowest` of them and their `count`.
+- The transfer's `remainder` has the `ranges` and `blocks` that are left behind. Its
+  `transferred_counts` say how many of each holding's numbers are transferred, in the order given.
 
 The library sets no limit on a request's size. Call it as the sample does, by the `phonelist_try_`
 forms with a heap that has a `limit`, so that running out of memory ends only that call. So does a
 bad argument, such as an area code that isn't UTF-8. A million ranges that need 8 million blocks
-took about 3 seconds and 420 MB.
+took about 3 seconds and 420 MB. With holdings too, time and memory go by the count of blocks.
+100,000 entries against 100,000 holdings took about a second and 310 MB for 8 million blocks, and in a
+plan of 15 digits, 6 seconds and 1.1 GB for 30 million.
 
 ## What's proved
 For any plan, terms and bytes:
@@ -72,8 +118,12 @@ For any plan, terms and bytes:
   services.
 - The text is cut into entries just at its separators, and only blanks and a byte order mark are left
   out. The entries are in order, and each has its true line and column.
-- A request is accepted just if its area code is usable, it has an entry, and every entry is good. If
-  it's refused for its entries, the refusal points out each bad one and no other.
+- A request is accepted just if its area code is usable, any holdings are good, it has an entry, and
+  every entry is good, and held if holdings are given. If it's refused for its entries, the refusal
+  points out each bad one and no other.
+- If the area code is usable and a holding is bad, the refusal names the first bad holding.
+- A refused entry's reason is `not_held` just if it's otherwise good. That reason has the lowest of
+  its numbers that are in no holding, and their true count.
 - A request with a shorthand end below the digits that it would replace is refused.
 - A number or a block is formatted with exactly its own digits and x's.
 - Checking a plan and reading a request always end, and never panic. They may run out of memory.
@@ -92,25 +142,37 @@ For every request that's accepted:
 - Every number in a block fits, in its length and its leading digits, one of the patterns that the
   plan was made from, whose service the terms allow.
 - The overlaps hold exactly the numbers that are in more than one entry.
+- It has a remainder just if holdings were given.
+
+For every request that's accepted with holdings:
+- No number is transferred that isn't in a holding.
+- Every held number is in either the transferred blocks or the blocks left behind, never both, and
+  those blocks cover nothing else.
+- No shorter list of blocks holds exactly what's left behind.
+- The ranges left behind have the same numbers as those blocks. Both are in order with no number
+  twice, and no two of the ranges touch.
+- Each holding's count is exactly how many of its numbers are transferred.
 
 ### Where the proofs stop
 - What makes an entry good, and which numbers it means, is defined in `src/meaning.stet` and by the
   spec functions of `src/syntax.stet` and `src/plans.stet`. The code is proved to agree with them.
   That they say what this page and NOTES.md do is only tested.
 - They're about what was written, and can't know what was meant. An extension with no mark, or a slip
-  that still reads as a good range, is transferred as it reads.
+  that still reads as a good range, is transferred as it reads, unless it reaches a number that isn't
+  held. The holdings are taken as the registry gives them.
 - Only a shorthand end has to line up. One with more digits than its start's pattern allows for
   shorthand is a whole number, even if it's a local one, and may be grouped in any way.
 - They end at the values that the library returns, before those are handed to C.
 - They assume the claims of Stet's standard library, a few of which it doesn't prove itself.
 
 ## What's only tested
-- Which reason a refused entry or plan is given, and the words for it.
+- Which reason a refused entry or plan is given, apart from `not_held`, and the words for each.
 - The readable text as a whole, and where the spaces go in a formatted number.
 - The order of the overlaps, and that each entry that shares a number is named in one.
 - That a request gets the same answer with no-break spaces, long dashes and capitals as without.
 - The C side. `test/hosts.sh` runs the caller, and `hosts/c/tests.c` with four threads, damaged
-  requests, bad arguments and a million entries.
+  requests, bad arguments and a million entries. The caller's reading of a file of holdings is in C.
+- That 100,000 entries against 100,000 holdings take seconds at most, whichever span the others.
 
 Only the arguments from C, such as whether a text is UTF-8, are checked at run time. The `panic` lines
 in the source are proved to be out of reach.

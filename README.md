@@ -137,10 +137,10 @@ For every request that's accepted:
 - No range changes more of its start's last digits than its end has, whether that end is shorthand,
   local or whole.
 - A shorthand end of several groups lines up with its start's groups or its pattern's.
-- The ranges and the blocks hold exactly the numbers of its entries, in order, and none twice.
+- The transferred ranges and blocks hold exactly the numbers of its entries, in order, and none twice.
 - No shorter list of blocks holds exactly those numbers.
-- Every number in a block fits, in its length and its leading digits, one of the patterns that the
-  plan was made from, whose service the terms allow.
+- Every number in those blocks fits, in its length and its leading digits, one of the patterns that
+  the plan was made from, whose service the terms allow.
 - The overlaps hold exactly the numbers that are in more than one entry.
 - It has a remainder just if holdings were given.
 

@@ -1,7 +1,10 @@
 # Notes
 
 ## Open questions
-None.
+1. May a slash follow an extension? The ticket on slash lists allows one after any entry. But
+   `555 0100 x12/13` is also how extensions 12 and 13 are written, and reading it as a list would
+   transfer 555 0113, against rule 4. So it's still refused as unreadable. The customer can write
+   `555 0100 x12, 555 0113`.
 
 ## Rules that must always hold
 1. The prefix blocks cover every number that I asked for, and not one number more.
@@ -19,6 +22,8 @@ None.
 11. Every number that I hold is in either the transferred blocks or the blocks left behind, never
     both, and those blocks cover nothing else.
 12. No shorter list of prefixes would cover exactly what's left behind.
+13. An ending after a slash adds just the one number that it names, and none of those in between.
+14. A request with no slash gets the answer that it got before there were slash lists.
 
 ## Other rules
 - A dash always marks a range, so `020-555-0100` is refused. Otherwise `020 555 01-49`, a range with
@@ -32,6 +37,17 @@ None.
   a good local number there is refused with `needs_area_code`, and isn't compared with the start.
 - An unreadable entry, or one whose start is a bad number, is refused for that. An end that isn't
   grouped like its start (`misgrouped_end`) comes before every other reason.
+- A slash list's parts are checked one at a time from the left, each in full, holdings included. So
+  the rules here on an entry's reasons apply to each part, and `0900 123 456/` is refused for its
+  service. A reason of `not_held` counts the numbers of just that part.
+- An ending may have as many digits as a shorthand end could after the number before its slash. That
+  number's pattern decides, and not the pattern of the list's first number.
+- An ending that's too long is unreadable. One that names a lower number is refused for that
+  (`ending_below_previous`), before the number is checked against the plan.
+- An ending's number may be in another series than the one before it, or of another allowed service.
+  No trunk prefix is ever dropped from it.
+- The blanks that may surround a dash, such as a tab or a no-break space, may surround a slash.
+- A list of several parts has no extension. A slash after one, or one after an ending, is unreadable.
 - Each reason and each refusal keeps its value for the caller when another is added.
 - A range that ends at its start is one number. Only an entry of one number may have an extension.
 - A comma or a semicolon always ends an entry, and what follows is never read as an extension. So

@@ -43,6 +43,8 @@ pub type Reason =
   | misgrouped_end
   // The entry is otherwise good, but some of its numbers are in none of the terms' holdings.
   | not_held(NotHeld)
+  // An ending names a lower number than the one before its slash.
+  | ending_below_previous
 
 // Says what's wrong with an entry, in words for the customer.
 export fn Reason.explain(self) -> Text {
@@ -63,6 +65,7 @@ export fn Reason.explain(self) -> Text {
       more = if missing.count > 1 { " and {missing.count - 1} more" } else { "" }
       "the customer doesn't hold +{missing.lowest}{more}"
     }
+    :ending_below_previous => "the number after a slash is below the one before it"
   }
 }
 
@@ -238,11 +241,17 @@ fn read_number(plan: Plan, terms: Terms, written: Written) -> (Number, plans.Ser
   claim not (fails :ends_below_start or fails :misgrouped_end)
 
   national = national_digits(plan, terms, written)
-  code = plan.dialing.country_code
-  digits = code + national
+  find_number(plan, plan.dialing.country_code + national)
+}
+
+// Looks up a number's international digits in the plan.
+pub fn find_number(plan: Plan, digits: Str) -> (Number, plans.Series) fails Reason {
+  proved require are_digits(digits) and digits.starts_with(plan.dialing.country_code)
+
   allocation = plan.allocation_of(digits) else fail :not_in_plan
-  if national.size != allocation.national_length {
-    fail :wrong_length(WrongLength { found: national.size, expected: allocation.national_length })
+  found = digits.size - plan.dialing.country_code.size
+  if found != allocation.national_length {
+    fail :wrong_length(WrongLength { found, expected: allocation.national_length })
   }
 
   proof plans.shorthand_fits_in_pattern(allocation.series)

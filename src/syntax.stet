@@ -137,6 +137,13 @@ pub fn read_extension(text: [u8]) -> Text? {
   none
 }
 
+// Reads what follows a slash, which is one run of digits.
+pub fn read_ending(text: [u8]) -> Text? {
+  plain = tidy(text)
+  digits = plain.trim()
+  if not digits.is_empty() and is_digits(digits) { try digits.utf8() } else { none }
+}
+
 // Reads a number, or two with a dash or "to" between them.
 pub fn read_span(text: [u8]) -> Span? {
   spec sides = sides_of(text)

@@ -56,4 +56,18 @@ test read_extension {
   "x12 555 0100" => none
 }
 
+test read_ending {
+  "05"           => "05"
+  " \t205\u{a0}" => "205"
+  ""             => none
+  " "            => none
+  "0 1"          => none
+  "0\u{a0}1"     => none
+  "0.1"          => none
+  "(01)"         => none
+  "+01"          => none
+  "01-05"        => none
+  "01 x2"        => none
+}
+
 expect before_extension("555 0100 ext. 12") == "555 0100 ".bytes

@@ -89,6 +89,7 @@ static void test_the_reasons_keep_their_values(void) {
   CHECK(phonelist_Reason_leaves_service == 8);
   CHECK(phonelist_Reason_misgrouped_end == 9);
   CHECK(phonelist_Reason_not_held == 10);
+  CHECK(phonelist_Reason_ending_below_previous == 11);
 
   CHECK(phonelist_Refusal_bad_area_code == 0);
   CHECK(phonelist_Refusal_no_entries == 1);

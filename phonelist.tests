@@ -1,4 +1,4 @@
-import ./src/entries { sample_terms }
+import ./src/entries { Reason, sample_terms }
 import ./src/holdings { Holding, NotHeld, holding }
 import ./src/numbers { range }
 import ./src/places { Place }
@@ -259,6 +259,7 @@ table Piece | typed: Str  | pasted: Str {
   end       | "- 49"      | "\u{2014}\u{a0}49"
   word      | "to 49"     | "TO 49"
   extension | "ext. 1"    | "Ext.\u{a0}1"
+  ending    | "/ 50"      | "/\u{a0}50"
   space     | " "         | "\u{a0}"
   blanks    | "\t  "      | "\t\u{a0} "
   comma     | ","         | ","
@@ -552,4 +553,145 @@ test "what's left behind isn't divided by service" {
       +999 24 000 000x
 
     """
+}
+
+fn only_555(offset: Int) -> Range { range(999_20_555_0000 + offset, 999_20_555_0000 + offset) }
+
+fn ranges_of(transfer: Transfer) -> List<Range> { transfer.entries.map(entry => entry.range) }
+
+test "each number of a slash list is an entry, with the place of the whole list" {
+  transfer = read("020 555 0100/05/12")
+  expect ranges_of(transfer) == [only_555(100), only_555(105), only_555(112)]
+  expect transfer.entries.all(
+    entry => entry.place == Place { line: 1, column: 1, offset: 0, size: 18 }
+  )
+  expect transfer.text == """
+    3 geographic numbers:
+      +999 20 555 0100
+      +999 20 555 0105
+      +999 20 555 0112
+    3 prefix blocks:
+      +999 20 555 0100
+      +999 20 555 0105
+      +999 20 555 0112
+
+    """
+}
+
+test "an ending follows the one before it, with or without blanks around its slash" {
+  request = each("555 0100 / 205/7", "555 0100/205/7", "555 0100\u{a0}/\u{a0}205\t/\t7")
+  expect ranges_of(read(request)) == [only_555(100), only_555(205), only_555(207)]
+}
+
+test "an ending after a range follows the range's end" {
+  transfer = read("020 555 0100-08/9/250")
+  expect transfer.text.starts_with("11 geographic numbers:\n")
+  expect transfer.blocks == [block(999_20_555_010, 1), block(999_20_555_0250, 0)]
+  expect read("555 0195-205/7").entries[1].range == only_555(207)
+  expect read("020 999 9999 to 021 000 0000/5").entries[1].range.first == 999_21_000_0005
+  expect explanation("555 0100-49/20")
+    == "line 1, column 1: the number after a slash is below the one before it\n"
+}
+
+test "an ending's number may be listed more than once" {
+  transfer = read("555 0100/01\n555 0101")
+  expect transfer.ranges == [range(999_20_555_0100, 999_20_555_0101)]
+  expect transfer.text.ends_with("Listed more than once:\n  +999 20 555 0101 (lines 1 and 2)\n")
+}
+
+test "an ending that names the number before its slash is an overlap" {
+  expect read(each("555 0109/9", "555 0100-09/09")).overlaps
+    == [Overlap { earlier: 0, later: 1, range: only_555(109) }]
+}
+
+test "a bad list is one bad entry, at its start" {
+  expect explanation("020 555 0198/99/00\n555 0100, 0900 123 456/57") == """
+    line 1, column 1: the number after a slash is below the one before it
+    line 2, column 11: this transfer can't include premium-rate numbers
+
+    """
+}
+
+test "the numbers between a list's parts are left behind" {
+  remainder = remainder_of([the_hundred], "555 0100/99")
+  expect remainder.transferred_counts == [2]
+  expect remainder.ranges == [range(999_20_555_0101, 999_20_555_0198)]
+  expect remainder_of([in_555(100, 100), in_555(199, 199)], "555 0100/99").ranges.is_empty()
+}
+
+test "only a list's first part that isn't held is pointed out" {
+  expect explanation_against([the_hundred], "555 0198/99/200/201")
+    == "line 1, column 1: the customer doesn't hold +999205550200\n"
+  expect explanation_against([the_hundred], "555 0198-201/5")
+    == "line 1, column 1: the customer doesn't hold +999205550200 and 1 more\n"
+}
+
+test "anything but an ending after a slash is unreadable" {
+  rest = each("/", "//01", "/01-05", "/0 1", "/0205550101", "/01/", "/+1", "/01 x2", "/01 to 05")
+  expect read("555 0100" + rest) fails Refusal.bad_entries([
+    Problem { place: Place { line: 1, column: 1, .. }, reason: :unreadable },
+  ])
+}
+
+test "a list doesn't go on past a separator" {
+  expect read(each("555 0100\n/05", "555 0100,/05")) fails Refusal.bad_entries([
+    Problem { place: Place { offset: 9, .. }, reason: :unreadable },
+  ])
+}
+
+test "what follows an extension and a slash never becomes part of a number" {
+  word = each(" x", " ext. ", " Extension ", "#")
+  expect read("555 0100{word}12" + each("/13", " / 13/14", "/0105")) fails Refusal.bad_entries([
+    Problem { reason: :unreadable, .. },
+  ])
+}
+
+fn reason_against(given: [Holding], text: Str) -> Reason? {
+  _ = read_against(given, text) catch :bad_entries([problem]) { return problem.reason }
+  none
+}
+
+test "a list has the reason of its first bad part, whatever follows" {
+  (bad, reason) = each(
+    ("", Reason.unreadable),
+    ("022 555 0100", :not_in_plan),
+    ("0900 123 456", :service_not_allowed(:premium_rate)),
+    ("555 0195-05", :ends_below_start),
+    ("555 0100-49 x1", :extension_on_range),
+    ("555 0150/0 1", :unreadable),
+    ("555 0150/40", :ending_below_previous),
+    ("555 0150/099", :ending_below_previous),
+    ("555 0200", :not_held(NotHeld { lowest: 999_20_555_0200, count: 1 })),
+    ("555 0150/200", :not_held(NotHeld { lowest: 999_20_555_0200, count: 1 })),
+  )
+  expect reason_against([the_hundred], bad + each("/", "/000", "/999", "/1-2", "/x1")) == reason
+}
+
+// Each ending has a drawn size, or as many more digits as it takes to name its number.
+test "a list gives what its numbers would if they were written in full" (
+  wish: Wish,
+  steps: List<(Offset, u8)>,
+  held: List<(Offset, Offset)>,
+) {
+  var list = wish.text(), in_full = wish.text(), previous = 555_0000 + max(wish.a, wish.b)
+  for (step, draw) in steps {
+    number = min(previous + step, 999_9999)
+    var size = 1 + Int(draw) % 7
+    while number / 10.pow(size) != previous / 10.pow(size) { size += 1 }
+    list.add("/" + "{number}".last_bytes(size))
+    in_full.add(", 020 {number}")
+    previous = number
+  }
+
+  (listed, expected) = (read(list), read(in_full))
+  expect ranges_of(listed) == ranges_of(expected)
+  expect listed.text == expected.text
+
+  // Written in full, each number that isn't held has a line of its own.
+  given = holdings_of(held + [(wish.a, wish.b)])
+  if explanation_against(given, in_full) is some(lines) {
+    expect reason_against(given, list)?.explain() == lines.lines()[0].cut_text(": ").1
+  } else {
+    expect read_against(given, list).text == read_against(given, in_full).text
+  }
 }

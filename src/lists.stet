@@ -1,9 +1,34 @@
 // Reads a slash list, such as 020 555 0100/05/12.
 
-import ./entries { Listing, Reason, Terms, find_number }
+import ./entries { Listing, Reason, Terms, find_number, read_entry }
+import ./holdings { Held }
 import ./numbers { Number, Range }
-import ./plans { Plan }
+import ./plans { Plan, are_digits }
 import ./syntax
+
+// Returns a listing for each part of a list, or the reason of the first bad one. An entry with no
+// slash is a list of one part.
+pub fn read_list(plan: Plan, terms: Terms, held: Held?, text: [u8]) -> List<Listing> fails Reason {
+  proved require are_digits(terms.area_code)
+
+  var listings = List<Listing>()
+  for part in text.split('/') {
+    listing = read_part(plan, terms, listings.last(), part)
+    if held?.lacks(listing.range) is some(missing) { fail :not_held(missing) }
+    listings.push(listing)
+  }
+
+  listings
+}
+
+fn read_part(plan: Plan, terms: Terms, previous: read Listing?, text: [u8]) -> Listing
+    fails Reason {
+  before = previous else return read_entry(plan, terms, text)
+
+  // The 13 of 555 0100 x12/13 may be a second extension, so it can't become part of a number.
+  if not before.extension.is_empty() { fail :unreadable }
+  read_ending(plan, terms, before.range.last, text)
+}
 
 // Returns the one number that `text` names, where `previous` is the number before its slash.
 fn read_ending(plan: Plan, terms: Terms, previous: Number, text: [u8]) -> Listing fails Reason {

@@ -68,3 +68,16 @@ test "no trunk prefix is dropped from an ending's number" {
   plan = Plan.new(dialing("9", "06", "00"), [series("0 5xx"), series("1x")])
   expect read_ending(plan, sample_terms(), 9_0500, "612") fails :not_in_plan
 }
+
+test "the pattern of the number before a slash says how long its ending may be" {
+  plan = patchwork_plan()
+  expect read_list(plan, sample_terms(), none, "020 200/700/99").map(listing => listing.range.first)
+    == [9_20_200, 9_20_700, 9_20_799]
+  expect read_list(
+    plan,
+    sample_terms(),
+    none,
+    each("020 200/700/799", "020 800/0800"),
+  ) fails :unreadable
+  expect read_list(plan, sample_terms(), none, "0207 00 to 020 800/850").size == 2
+}

@@ -2,13 +2,15 @@
 
 import ./entries { Reason, Terms, is_transferable, read_entry }
 import ./holdings { Held }
+import ./lists { read_list }
 import ./meaning
 import ./numbers { Range }
 import ./places { Place, find_entries }
 import ./plans { Plan, Service }
 import ./syntax
 
-// A number or a range, as the request lists it.
+// A number or a range, as the request lists it. Each part of a slash list is an entry of its own,
+// with the place of the whole list.
 pub data Entry {
   place: Place,
   range: Range,
@@ -169,24 +171,19 @@ pub fn read_entries(plan: Plan, terms: Terms, held: Held?, text: [u8]) -> List<E
         and not meaning.has_falling_shorthand(plan, terms, entry.place.bytes_in(text))
     }
 
-    listing = read_entry(plan, terms, written_at(text, place)) catch reason {
+    listings = read_list(plan, terms, held, written_at(text, place)) catch reason {
       problems.push(Problem { place, reason })
       continue
     }
 
-    lacking = held?.lacks(listing.range)
-    prove (lacking is none) == meaning.is_acceptable(plan, terms, place.bytes_in(text))
-    if lacking is some(missing) {
-      problems.push(Problem { place, reason: :not_held(missing) })
-      continue
+    for listing in take listings {
+      accepted.push(Entry {
+        place,
+        range: listing.range,
+        service: listing.service,
+        extension: listing.extension,
+      })
     }
-
-    accepted.push(Entry {
-      place,
-      range: listing.range,
-      service: listing.service,
-      extension: listing.extension,
-    })
   }
 
   if not problems.is_empty() { fail :bad_entries(problems) }

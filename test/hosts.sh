@@ -49,6 +49,18 @@ expect 20 '555 0200\n020 555 0100-49.12, 0800 000 100 - 0800 00\n' 1 \
 "line 2, column 1: the range's end isn't grouped like its start
 line 2, column 21: the range's end isn't grouped like its start"
 
+expect 20 '020 555 0100-08/9/250' 0 \
+'11 geographic numbers:
+  +999 20 555 0100 to +999 20 555 0109
+  +999 20 555 0250
+2 prefix blocks:
+  +999 20 555 010x
+  +999 20 555 0250'
+
+expect 20 '020 555 0198/99/00\n555 0100, 0900 123 456/57\n' 1 \
+"line 1, column 1: the number after a slash is below the one before it
+line 2, column 11: this transfer can't include premium-rate numbers"
+
 expect 20 '555 0100\000\377' 1 \
   'line 1, column 1: expected a number, or two with one dash between them for a range'
 expect 20 '' 1 'the request lists no numbers'
@@ -94,6 +106,9 @@ expect_against "$hundred" 20 \
 line 2, column 1: the range ends below its start
 line 3, column 1: this transfer can't include premium-rate numbers
 line 4, column 1: the customer doesn't hold +999205550200"
+
+expect_against "$hundred" 20 '555 0198/99/200/201' 1 \
+  "line 1, column 1: the customer doesn't hold +999205550200"
 
 expect_against '' 20 '555 0100' 1 "line 1, column 1: the customer doesn't hold +999205550100"
 

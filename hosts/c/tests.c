@@ -128,7 +128,7 @@ static void test_a_bad_argument_spares_the_plan(void) {
 
 // Damages a good request at random. No call may stop, or leave anything on its heap.
 static void *read_damaged_requests(void *seed_at) {
-  static const char marks[] = "00123456789 +-.(),;\nxeto#\t\xe2\x80\x93\xff";
+  static const char marks[] = "00123456789 +-/.(),;\nxeto#\t\xe2\x80\x93\xff";
   unsigned *seed = seed_at;
   phonelist_Heap heap = {0};
   int accepted_count = 0;
@@ -173,6 +173,25 @@ static void test_a_million_shuffled_ranges_become_one_block(void) {
   phonelist_Transfer transfer = accepted(&plan, request);
   CHECK(transfer.entries.size == MILLION && transfer.overlaps.size == 0 && transfer.blocks.size == 1);
   CHECK(transfer.blocks.data[0].prefix == 99920 && transfer.blocks.data[0].free_digits == 7);
+  phonelist_drop_Transfer(&transfer);
+  free(request);
+}
+
+static void test_a_million_endings_in_one_list(void) {
+  char *request = malloc((size_t)MILLION * LINE_SIZE), *end = request;
+  CHECK(request);
+  end += sprintf(end, "020 000 0000");
+  for (int i = 1; i <= MILLION; i++) end += sprintf(end, "/%d", 2 * i);
+
+  clock_t start = clock();
+  phonelist_Transfer transfer = accepted(&plan, request);
+  CHECK(clock() - start < 5 * CLOCKS_PER_SEC);
+  CHECK(transfer.entries.size == MILLION + 1 && transfer.blocks.size == MILLION + 1);
+  for (int64_t i = 0; i <= MILLION; i++) {
+    phonelist_Entry entry = transfer.entries.data[i];
+    CHECK(entry.range.first == 999200000000 + 2 * i && entry.range.last == entry.range.first);
+    CHECK(entry.place.offset == 0 && entry.place.size == end - request);
+  }
   phonelist_drop_Transfer(&transfer);
   free(request);
 }
@@ -273,6 +292,7 @@ int main(void) {
   test_a_bad_argument_spares_the_plan();
   test_threads_share_a_plan();
   test_a_million_shuffled_ranges_become_one_block();
+  test_a_million_endings_in_one_list();
   test_a_million_wide_ranges_in_a_large_plan();
   test_each_entry_spans_all_the_holdings();
   test_each_holding_spans_all_the_entries();

@@ -6,19 +6,18 @@ import ./numbers { Number, Range }
 import ./plans { Plan, are_digits }
 import ./syntax
 
-// Returns a listing for each part of a list, or the reason of the first bad one. An entry with no
-// slash is a list of one part.
-pub fn read_list(plan: Plan, terms: Terms, held: Held?, text: [u8]) -> List<Listing> fails Reason {
+// Fills `listings` with one for each part of a list, or fails with the reason of the first bad one.
+// An entry with no slash is a list of one part, so the caller saves time by reusing `listings`.
+pub fn read_list(plan: Plan, terms: Terms, held: Held?, text: [u8], edit listings: List<Listing>)
+    fails Reason {
   proved require are_digits(terms.area_code)
 
-  var listings = List<Listing>()
+  listings.clear()
   for part in text.split('/') {
     listing = read_part(plan, terms, listings.last(), part)
     if held?.lacks(listing.range) is some(missing) { fail :not_held(missing) }
     listings.push(listing)
   }
-
-  listings
 }
 
 fn read_part(plan: Plan, terms: Terms, previous: read Listing?, text: [u8]) -> Listing

@@ -69,15 +69,14 @@ test "no trunk prefix is dropped from an ending's number" {
   expect read_ending(plan, sample_terms(), 9_0500, "612") fails :not_in_plan
 }
 
+fn last_numbers(text: Str) -> List<Number> {
+  var listings = List<Listing>()
+  read_list(patchwork_plan(), sample_terms(), none, text, edit listings)
+  listings.map(listing => listing.range.last)
+}
+
 test "the pattern of the number before a slash says how long its ending may be" {
-  plan = patchwork_plan()
-  expect read_list(plan, sample_terms(), none, "020 200/700/99").map(listing => listing.range.first)
-    == [9_20_200, 9_20_700, 9_20_799]
-  expect read_list(
-    plan,
-    sample_terms(),
-    none,
-    each("020 200/700/799", "020 800/0800"),
-  ) fails :unreadable
-  expect read_list(plan, sample_terms(), none, "0207 00 to 020 800/850").size == 2
+  expect last_numbers("020 200/700/99") == [9_20_200, 9_20_700, 9_20_799]
+  expect last_numbers(each("020 200/700/799", "020 800/0800")) fails :unreadable
+  expect last_numbers("0207 00 to 020 800/850") == [9_20_800, 9_20_850]
 }

@@ -1,6 +1,6 @@
 // Reads all of a request's entries, or says which are wrong.
 
-import ./entries { Reason, Terms, is_transferable, read_entry }
+import ./entries { Listing, Reason, Terms, is_transferable, read_entry }
 import ./holdings { Held }
 import ./lists { read_list }
 import ./meaning
@@ -159,7 +159,7 @@ pub fn read_entries(plan: Plan, terms: Terms, held: Held?, text: [u8]) -> List<E
   found = find_entries(text)
   if found.is_empty() { fail :no_entries }
 
-  var accepted = List<Entry>(), problems = List<Problem>()
+  var accepted = List<Entry>(), problems = List<Problem>(), listings = List<Listing>()
   for at, place in found {
     invariant if problems.is_empty() { accepted.map(entry => entry.place) == found[..at] }
     invariant problems.map(problem => problem.place) == bad_places(plan, terms, text, found[..at])
@@ -171,12 +171,12 @@ pub fn read_entries(plan: Plan, terms: Terms, held: Held?, text: [u8]) -> List<E
         and not meaning.has_falling_shorthand(plan, terms, entry.place.bytes_in(text))
     }
 
-    listings = read_list(plan, terms, held, written_at(text, place)) catch reason {
+    read_list(plan, terms, held, written_at(text, place), edit listings) catch reason {
       problems.push(Problem { place, reason })
       continue
     }
 
-    for listing in take listings {
+    for listing in listings {
       accepted.push(Entry {
         place,
         range: listing.range,

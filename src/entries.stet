@@ -114,6 +114,7 @@ pub fn read_entry(plan: Plan, terms: Terms, entry: [u8]) -> Listing fails Reason
 
   // Holdings are checked afterward, once an entry is otherwise good.
   claim never fails :not_held(_)
+  claim never fails :ending_below_previous
 
   numbers = syntax.before_extension(entry)
   prove numbers == meaning.numbers_part(entry)
@@ -247,6 +248,19 @@ fn read_number(plan: Plan, terms: Terms, written: Written) -> (Number, plans.Ser
 // Looks up a number's international digits in the plan.
 pub fn find_number(plan: Plan, digits: Str) -> (Number, plans.Series) fails Reason {
   proved require are_digits(digits) and digits.starts_with(plan.dialing.country_code)
+
+  claim if meaning.in_plan(plan, digits) is some(number) {
+    succeeds
+      and result.0 == value_of_digits(digits, 10)
+      and decimal(result.0) == digits
+      and result.1 == number.series
+      and result.1.is_well_formed()
+      and digits.size <= 15
+  } else {
+    fails :not_in_plan or fails :wrong_length(_)
+  }
+
+  claim if succeeds { result.1.longest_shorthand() < digits.size }
 
   allocation = plan.allocation_of(digits) else fail :not_in_plan
   found = digits.size - plan.dialing.country_code.size

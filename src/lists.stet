@@ -1,7 +1,8 @@
 // Reads a slash list, such as 020 555 0100/05/12.
 
-import ./entries { Listing, Reason, Terms, find_number, read_entry }
+import ./entries { Listing, Reason, Terms, find_number, is_transferable, read_entry }
 import ./holdings { Held }
+import ./meaning
 import ./numbers { Number, Range }
 import ./plans { Plan, are_digits }
 import ./syntax
@@ -33,6 +34,19 @@ fn read_part(plan: Plan, terms: Terms, previous: read Listing?, text: [u8]) -> L
 fn read_ending(plan: Plan, terms: Terms, previous: Number, text: [u8]) -> Listing fails Reason {
   proved require plan.has(previous)
 
+  claim if meaning.good_ending(plan, terms, previous, text) is some(ends) {
+    succeeds and ends.are_those_of(result.range, result.service) and result.extension.is_empty()
+  } else {
+    fails
+  }
+
+  claim if succeeds { is_transferable(plan, terms, result.service, result.range) }
+  claim if succeeds { meaning.adds_just_its_number(previous, text, result.range) }
+  claim (fails :ending_below_previous) == meaning.is_falling_ending(plan, previous, text)
+  claim never fails :not_held(_)
+  claim never panics
+
+  proof plans.number_has_its_series(plan, previous)
   ending = syntax.read_ending(text) else fail :unreadable
   before = "{previous}"
   allocation = plan.allocation_of(before) else panic("the number before a slash is in the plan")
@@ -43,6 +57,7 @@ fn read_ending(plan: Plan, terms: Terms, previous: Number, text: [u8]) -> Listin
 
   // The ending may lead into another series, with a length and a service of its own.
   (number, series) = find_number(plan, digits)
+  proof plans.series_offers_its_number(plan, number)
   if not terms.services.has(series.service) { fail :service_not_allowed(series.service) }
   Listing { range: Range { first: number, last: number }, service: series.service, extension: "" }
 }

@@ -5,7 +5,7 @@ part proofs/unwritten
 
 import ./entries { Terms }
 import ./holdings { holds }
-import ./numbers { Range }
+import ./numbers { Number, Range }
 import ./plans { Plan, Series, Service }
 import ./syntax { digits_in, groups_in, is_readable, sides_of }
 
@@ -49,10 +49,7 @@ pub spec fn asks_for(
   range: Range,
   service: Service,
 ) -> Bool {
-  ends_in(plan, terms, numbers_part(entry)) is some(ends)
-    and range.first == ends.first
-    and range.last == ends.last
-    and service == ends.service
+  ends_in(plan, terms, numbers_part(entry)) is some(ends) and ends.are_those_of(range, service)
 }
 
 // If the entry has a shorthand end, the range ends in it, and the digits that weren't written again
@@ -85,6 +82,10 @@ pub spec fn has_falling_shorthand(plan: Plan, terms: Terms, entry: [u8]) -> Bool
 
 // The ends of a range as they were written, in either order, and the service of the first.
 pub spec data Ends { first: Int, last: Int, service: Service }
+
+pub spec fn Ends.are_those_of(self, range: Range, service: Service) -> Bool {
+  range.first == @first and range.last == @last and service == @service
+}
 
 // The text is an entry without its extension. A single number is both ends.
 pub spec fn ends_in(plan: Plan, terms: Terms, text: [u8]) -> Ends? {
@@ -158,7 +159,10 @@ pub spec data Dialed { digits: [u8], series: Series }
 
 // The number that's written in full, in any of its forms, if the plan has it.
 pub spec fn number_in(plan: Plan, terms: Terms, side: [u8]) -> Dialed? {
-  digits = try international_digits(plan, terms, side)
+  in_plan(plan, try international_digits(plan, terms, side))
+}
+
+pub spec fn in_plan(plan: Plan, digits: [u8]) -> Dialed? {
   series = try plan.series_of(digits)
   if digits.size != plan.dialing.country_code.size + series.places().size { return none }
   Dialed { digits, series }
@@ -186,4 +190,36 @@ pub spec fn from_abroad(plan: Plan, digits: [u8]) -> [u8]? {
   }
 
   digits
+}
+
+// An ending is written over the last digits of the number before its slash, if it's no longer than
+// that number's shorthand end may be.
+pub spec fn named_digits(plan: Plan, previous: Int, part: [u8]) -> [u8]? {
+  if previous < 0 or not syntax.is_ending(part) { return none }
+  (before, ending) = (decimal(previous), digits_in(part))
+  if ending.size > (try plan.series_of(before)).longest_shorthand() { return none }
+  before[..max(before.size - ending.size, 0)] + ending
+}
+
+pub spec fn is_falling_ending(plan: Plan, previous: Int, part: [u8]) -> Bool {
+  named_digits(plan, previous, part) is some(digits) and value_of_digits(digits, 10) < previous
+}
+
+// The number that an ending names, if it doesn't fall, and is in the plan under an allowed service.
+pub spec fn good_ending(plan: Plan, terms: Terms, previous: Int, part: [u8]) -> Ends? {
+  named = try in_plan(plan, try named_digits(plan, previous, part))
+  number = value_of_digits(named.digits, 10)
+  if number < previous or not terms.services.has(named.series.service) { return none }
+  Ends { first: number, last: number, service: named.series.service }
+}
+
+// The range is one number, no lower than the one before the slash. It ends in the digits that were
+// written, and has that number's others. This looks at neither the plan nor the terms.
+pub spec fn adds_just_its_number(previous: Number, part: [u8], range: Range) -> Bool {
+  (ending, digits) = (digits_in(part), decimal(range.first))
+  previous <= range.first
+    and range.first == range.last
+    and ending.size <= digits.size
+    and digits[digits.size - ending.size..] == ending
+    and differ_only_in_last(ending.size, decimal(previous), digits)
 }

@@ -94,6 +94,9 @@ spec fn extension_word(text: [u8]) -> [u8]? {
 
 spec fn is_one_run(text: [u8]) -> Bool { text.size > 0 and are_digits(text) }
 
+// It's one run of digits, with nothing but blanks around it.
+pub spec fn is_ending(text: [u8]) -> Bool { is_one_run(tidied(text).trim()) }
+
 // Every word for an extension begins with one of these, and no number or range contains one.
 pub fn begins_extension(byte: u8) -> Bool {
   claim result == "xXeE#".has(byte)
@@ -139,8 +142,14 @@ pub fn read_extension(text: [u8]) -> Text? {
 
 // Reads what follows a slash, which is one run of digits.
 pub fn read_ending(text: [u8]) -> Text? {
+  claim (result is not none) == is_ending(text)
+  claim if result is some(digits) { digits.size > 0 and digits == digits_in(text) }
+
+  proof tidying_keeps_digits(text)
   plain = tidy(text)
   digits = plain.trim()
+  proof trimming_keeps_digits(plain)
+  prove if are_digits(digits) { digits_in(digits) == digits and is_utf8(digits) }
   if not digits.is_empty() and is_digits(digits) { try digits.utf8() } else { none }
 }
 

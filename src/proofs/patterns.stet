@@ -162,6 +162,30 @@ pub proof fn fitting_digits_begin_in_series(plan: Plan, series: Series, digits: 
   only_one_series_begins(plan, digits)
 }
 
+pub proof fn number_has_its_series(plan: Plan, number: Int) {
+  require plan.has(number)
+
+  spec code = plan.dialing.country_code.bytes
+  claim number >= 0 and are_digits(decimal(number)) and decimal(number).starts_with(code)
+  claim plan.series_of(decimal(number)) is some(series)
+    and decimal(number).size == code.size + series.places().size
+    and series.longest_shorthand() <= series.places().size
+
+  if plan.series().first_where(series => series.has(code, number)) is some(series) {
+    fitting_digits_begin_in_series(plan, series, decimal(number))
+    shorthand_fits_in_pattern(series)
+  }
+}
+
+pub proof fn series_offers_its_number(plan: Plan, number: Int) {
+  require number >= 0
+
+  claim if plan.series_of(decimal(number)) is some(series)
+      and decimal(number).size == plan.dialing.country_code.size + series.places().size {
+    plan.offers(series.service, number)
+  }
+}
+
 pub proof fn shorthand_fits_in_pattern(series: Series) {
   claim series.longest_shorthand() <= series.places().size
 

@@ -90,6 +90,7 @@ pub fn read_entry(plan: Plan, terms: Terms, entry: [u8]) -> Listing fails Reason
 
   claim if succeeds {
     result.extension == syntax.digits_in(meaning.extension_part(entry))
+      and result.extension.is_empty() == (meaning.extension_part(entry).size == 0)
   }
 
   claim if succeeds { is_transferable(plan, terms, result.service, result.range) }

@@ -7,22 +7,121 @@ import ./numbers { Number, Range }
 import ./plans { Plan, are_digits }
 import ./syntax
 
+pub spec fn is_from_terms(held: Held?, terms: Terms) -> Bool {
+  if terms.holdings is some(given) {
+    held is some(checked) and checked.is_from(given)
+  } else {
+    held is none
+  }
+}
+
+// The reason is `ending_below_previous` just if the part is an ending that falls. It's `not_held`
+// just if the part is otherwise good, and then has the true lowest number and count.
+spec fn is_true_of_part(reason: Reason, plan: Plan, terms: Terms, parts: [[u8]], at: Int) -> Bool {
+  good = meaning.good_part(plan, terms, parts, at)
+  (reason is :ending_below_previous) == meaning.is_falling_part(plan, terms, parts, at)
+    and if reason is :not_held(missing) {
+      good is some(ends)
+        and terms.holdings is some(given)
+        and missing.is_true_of(given, ends.first, ends.last)
+    } else {
+      good is none
+    }
+}
+
+pub spec fn is_true_of_first_bad_part(
+  reason: Reason,
+  plan: Plan,
+  terms: Terms,
+  list: [u8],
+) -> Bool {
+  parts = list.parts('/')
+  any at in 0..parts.size {
+    meaning.is_first_bad_part(plan, terms, parts, at)
+      and is_true_of_part(reason, plan, terms, parts, at)
+  }
+}
+
+spec fn is_read_from(listing: Listing, plan: Plan, terms: Terms, parts: [[u8]], at: Int) -> Bool {
+  meaning.is_written_in_part(
+    plan, terms, parts, at, listing.range, listing.service, listing.extension,
+  ) and is_transferable(plan, terms, listing.service, listing.range)
+}
+
 // Fills `listings` with one for each part of a list, or fails with the reason of the first bad one.
 // An entry with no slash is a list of one part, so the caller saves time by reusing `listings`.
 pub fn read_list(plan: Plan, terms: Terms, held: Held?, text: [u8], edit listings: List<Listing>)
     fails Reason {
-  proved require are_digits(terms.area_code)
+  proved require are_digits(terms.area_code) and is_from_terms(held, terms)
+
+  spec parts = text.parts('/')
+  claim succeeds == meaning.is_acceptable(plan, terms, text)
+  claim if succeeds {
+    listings.size == parts.size
+      and every at, listing in listings { is_read_from(listing, plan, terms, parts, at) }
+  }
+
+  // The first part is read as it would be alone.
+  claim if succeeds {
+    read_entry(plan, terms, parts[0]) returns first and listings[0] == first
+  }
+
+  claim if read_entry(plan, terms, parts[0]) fails reason { fails same and same == reason }
+
+  claim if not text.has('/') and succeeds {
+    read_entry(plan, terms, text) returns only and listings == [only]
+  }
+
+  // Nothing that follows an extension's mark is read as an ending.
+  claim if succeeds and parts.size > 1 { meaning.extension_part(parts[0]).size == 0 }
+
+  claim if succeeds {
+    every at in 1..parts.size {
+      meaning.adds_just_its_number(listings[at - 1].range.last, parts[at], listings[at].range)
+    }
+  }
+
+  claim if fails reason { is_true_of_first_bad_part(reason, plan, terms, text) }
 
   listings.clear()
   for part in text.split('/') {
+    invariant listings.size <= parts.size and _rest.remaining() == parts[listings.size..]
+    invariant every at, listing in listings {
+      is_read_from(listing, plan, terms, parts, at)
+        and meaning.is_acceptable_part(plan, terms, parts, at)
+    }
+
+    invariant if listings.size > 0 {
+      read_entry(plan, terms, parts[0]) returns first and listings[0] == first
+    }
+
+    invariant every at in 1..listings.size {
+      meaning.adds_just_its_number(listings[at - 1].range.last, parts[at], listings[at].range)
+    }
+
+    spec at = listings.size
+    prove at < parts.size and part == parts[at]
+    prove if listings.last() is some(previous) {
+      is_read_from(previous, plan, terms, parts, at - 1)
+        and previous.extension.is_empty() == (meaning.extension_part(parts[0]).size == 0)
+    }
+
+    prove meaning.is_first_bad_part(plan, terms, parts, at)
+      == not meaning.is_acceptable_part(plan, terms, parts, at)
     listing = read_part(plan, terms, listings.last(), part)
-    if held?.lacks(listing.range) is some(missing) { fail :not_held(missing) }
+    prove is_read_from(listing, plan, terms, parts, at)
+    lacking = held?.lacks(listing.range)
+    prove (lacking is none) == meaning.is_acceptable_part(plan, terms, parts, at)
+    if lacking is some(missing) { fail :not_held(missing) }
     listings.push(listing)
   }
 }
 
 fn read_part(plan: Plan, terms: Terms, previous: read Listing?, text: [u8]) -> Listing
     fails Reason {
+  proved require are_digits(terms.area_code)
+  proved require if previous is some(before) { plan.has(before.range.last) }
+
   before = previous else return read_entry(plan, terms, text)
 
   // The 13 of 555 0100 x12/13 may be a second extension, so it can't become part of a number.

@@ -30,17 +30,6 @@ pub spec fn is_good_entry(plan: Plan, terms: Terms, entry: [u8]) -> Bool {
     }
 }
 
-// It's good, and if the terms have holdings, each of its numbers is in one.
-pub spec fn is_acceptable(plan: Plan, terms: Terms, entry: [u8]) -> Bool {
-  is_good_entry(plan, terms, entry)
-    and ends_in(plan, terms, numbers_part(entry)) is some(ends)
-    and if terms.holdings is some(given) {
-      every number: Int {
-        if ends.first <= number <= ends.last { holds(given, number) }
-      }
-    }
-}
-
 // The range and the service are those of the entry's numbers, whatever its extension is.
 pub spec fn asks_for(
   plan: Plan,
@@ -222,4 +211,63 @@ pub spec fn adds_just_its_number(previous: Number, part: [u8], range: Range) -> 
     and ending.size <= digits.size
     and digits[digits.size - ending.size..] == ending
     and differ_only_in_last(ending.size, decimal(previous), digits)
+}
+
+// The ends of a slash list's part, if it's good and so are those before it. An entry with no slash
+// is a list of one part.
+pub spec fn good_part(plan: Plan, terms: Terms, parts: [[u8]], at: Int) -> Ends? {
+  decreases at
+
+  if at < 0 or at >= parts.size { return none }
+  if at == 0 {
+    if not is_good_entry(plan, terms, parts[0]) { return none }
+    return ends_in(plan, terms, numbers_part(parts[0]))
+  }
+
+  if extension_part(parts[0]).size > 0 { return none }
+  good_ending(plan, terms, (try good_part(plan, terms, parts, at - 1)).last, parts[at])
+}
+
+// It's good, and if the terms have holdings, each of its numbers is in one.
+pub spec fn is_acceptable_part(plan: Plan, terms: Terms, parts: [[u8]], at: Int) -> Bool {
+  good_part(plan, terms, parts, at) is some(ends)
+    and if terms.holdings is some(given) {
+      every number: Int {
+        if ends.first <= number <= ends.last { holds(given, number) }
+      }
+    }
+}
+
+pub spec fn is_acceptable(plan: Plan, terms: Terms, list: [u8]) -> Bool {
+  every at in 0..list.parts('/').size { is_acceptable_part(plan, terms, list.parts('/'), at) }
+}
+
+pub spec fn is_first_bad_part(plan: Plan, terms: Terms, parts: [[u8]], at: Int) -> Bool {
+  0 <= at < parts.size
+    and not is_acceptable_part(plan, terms, parts, at)
+    and every earlier in 0..at { is_acceptable_part(plan, terms, parts, earlier) }
+}
+
+// The part is an ending that names a lower number than the good part before it.
+pub spec fn is_falling_part(plan: Plan, terms: Terms, parts: [[u8]], at: Int) -> Bool {
+  0 < at < parts.size
+    and extension_part(parts[0]).size == 0
+    and good_part(plan, terms, parts, at - 1) is some(previous)
+    and is_falling_ending(plan, previous.last, parts[at])
+}
+
+// The range, the service and the extension are those that are written in the part.
+pub spec fn is_written_in_part(
+  plan: Plan,
+  terms: Terms,
+  parts: [[u8]],
+  at: Int,
+  range: Range,
+  service: Service,
+  extension: [u8],
+) -> Bool {
+  0 <= at < parts.size
+    and good_part(plan, terms, parts, at) is some(ends)
+    and ends.are_those_of(range, service)
+    and extension == if at == 0 { digits_in(extension_part(parts[0])) } else { [] }
 }

@@ -2,7 +2,7 @@
 
 import ./entries { Listing, Reason, Terms, is_transferable, read_entry }
 import ./holdings { Held }
-import ./lists { read_list }
+import ./lists { is_from_terms, read_list }
 import ./meaning
 import ./numbers { Range }
 import ./places { Place, find_entries }
@@ -77,14 +77,6 @@ pub spec fn has_good_area_code(plan: Plan, terms: Terms) -> Bool {
 
 pub spec fn has_good_holdings(plan: Plan, terms: Terms) -> Bool {
   if terms.holdings is some(given) { holdings.are_good(plan, given) } else { true }
-}
-
-pub spec fn is_from_terms(held: Held?, terms: Terms) -> Bool {
-  if terms.holdings is some(given) {
-    held is some(checked) and checked.is_from(given)
-  } else {
-    held is none
-  }
 }
 
 // Checks the registry's side of a request, and returns what the customer holds if the terms say.

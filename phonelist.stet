@@ -40,7 +40,7 @@ export fn read_request(plan: Plan, terms: Terms, text: [u8]) -> Transfer fails R
   claim never panics
   claim terminates
 
-  // There's an entry for each one in the text.
+  // There's an entry for each one in the text, and for each ending after a slash.
   claim if succeeds {
     requests.check_terms(plan, terms) returns checked
       and requests.read_entries(plan, terms, checked, text) returns read
@@ -52,27 +52,51 @@ export fn read_request(plan: Plan, terms: Terms, text: [u8]) -> Transfer fails R
   }
 
   // Each has the numbers that are written there, and its extension is kept apart from them.
+  spec parts = requests.parts_at(text, find_entries(text))
   claim if succeeds {
-    result.entries.map(entry => entry.place) == find_entries(text)
-      and every entry in result.entries { entry.is_as_written(plan, terms, text) }
+    result.entries.size == parts.size
+      and every at, entry in result.entries { entry.is_as_written(plan, terms, text, parts[at]) }
   }
 
   // A shorthand range never rolls over. If it ends below its start, the request is refused.
   claim if succeeds {
-    every entry in result.entries {
-      meaning.never_rolls_over(plan, terms, entry.place.bytes_in(text), entry.range)
+    every at, entry in result.entries {
+      if parts[at].index == 0 {
+        meaning.never_rolls_over(plan, terms, parts[at].bytes_in(text), entry.range)
+      }
     }
   }
 
   claim every place in find_entries(text) {
-    if meaning.has_falling_shorthand(plan, terms, place.bytes_in(text)) { fails }
+    if meaning.has_falling_shorthand(plan, terms, place.bytes_in(text).parts('/')[0]) { fails }
   }
 
   // No end, shorthand or not, changes a digit that it doesn't write.
   claim if succeeds {
-    every entry in result.entries {
-      meaning.keeps_unwritten_digits(entry.place.bytes_in(text), entry.range)
+    every at, entry in result.entries {
+      if parts[at].index == 0 {
+        meaning.keeps_unwritten_digits(parts[at].bytes_in(text), entry.range)
+      }
     }
+  }
+
+  // An ending adds just the one number that it names.
+  claim if succeeds {
+    every at, entry in result.entries {
+      if parts[at].index != 0 {
+        at > 0
+          and meaning.adds_just_its_number(
+            result.entries[at - 1].range.last,
+            parts[at].bytes_in(text),
+            entry.range,
+          )
+      }
+    }
+  }
+
+  // Nothing that follows an extension's mark is read as an ending.
+  claim every place in find_entries(text) {
+    if meaning.extension_part(place.bytes_in(text)).has('/') { fails }
   }
 
   // A request is accepted just if all of it is good.
@@ -90,7 +114,7 @@ export fn read_request(plan: Plan, terms: Terms, text: [u8]) -> Transfer fails R
   }
 
   claim if fails :bad_entries(problems) {
-    every problem in problems { problem.tells_what_is_not_held(plan, terms, text) }
+    every problem in problems { problem.tells_of_first_bad_part(plan, terms, text) }
   }
 
   // Only a bad area code comes before a bad holding, and the first one is pointed out.

@@ -72,8 +72,15 @@ pub fn read_list(plan: Plan, terms: Terms, held: Held?, text: [u8], edit listing
     read_entry(plan, terms, text) returns only and listings == [only]
   }
 
+  claim if succeeds {
+    meaning.never_rolls_over(plan, terms, parts[0], listings[0].range)
+      and meaning.keeps_unwritten_digits(parts[0], listings[0].range)
+  }
+
+  claim if meaning.has_falling_shorthand(plan, terms, parts[0]) { fails }
+
   // Nothing that follows an extension's mark is read as an ending.
-  claim if succeeds and parts.size > 1 { meaning.extension_part(parts[0]).size == 0 }
+  claim if meaning.extension_part(text).has('/') { fails }
 
   claim if succeeds {
     every at in 1..parts.size {
@@ -82,7 +89,10 @@ pub fn read_list(plan: Plan, terms: Terms, held: Held?, text: [u8], edit listing
   }
 
   claim if fails reason { is_true_of_first_bad_part(reason, plan, terms, text) }
+  claim never panics
+  claim terminates
 
+  proof meaning.slash_after_extension(plan, terms, text)
   listings.clear()
   for part in text.split('/') {
     invariant listings.size <= parts.size and _rest.remaining() == parts[listings.size..]
@@ -93,6 +103,12 @@ pub fn read_list(plan: Plan, terms: Terms, held: Held?, text: [u8], edit listing
 
     invariant if listings.size > 0 {
       read_entry(plan, terms, parts[0]) returns first and listings[0] == first
+    }
+
+    invariant if listings.size > 0 {
+      meaning.never_rolls_over(plan, terms, parts[0], listings[0].range)
+        and meaning.keeps_unwritten_digits(parts[0], listings[0].range)
+        and not meaning.has_falling_shorthand(plan, terms, parts[0])
     }
 
     invariant every at in 1..listings.size {

@@ -1,7 +1,7 @@
 // What an entry means, in terms of its text and the plan's patterns. This is for claims alone. It
 // calls none of the code that reads an entry, so that a slip there can't change it too.
 
-part proofs/unwritten
+part proofs/slashes, proofs/unwritten
 
 import ./entries { Terms }
 import ./holdings { holds }

@@ -19,24 +19,40 @@ pub data Entry {
   extension: Text,
 }
 
-// Its numbers, service and extension are those that are written at its place.
-pub spec fn Entry.is_as_written(self, plan: Plan, terms: Terms, text: [u8]) -> Bool {
-  written = @place.bytes_in(text)
-  meaning.asks_for(plan, terms, written, @range, @service)
-    and @extension == syntax.digits_in(meaning.extension_part(written))
+// One part of the slash list at a place. An entry with no slash has just the part at index 0.
+pub spec data Part { place: Place, index: Int }
+
+// Every part at each of the places, in the order written.
+pub spec fn parts_at(text: [u8], places: [Place]) -> [Part] {
+  place = places.last() else return []
+  count = place.bytes_in(text).parts('/').size
+  parts_at(text, places[..places.size - 1])
+    + range_list(0, count).map(index => Part { place, index })
+}
+
+pub spec fn Part.bytes_in(self, text: [u8]) -> [u8] {
+  @place.bytes_in(text).parts('/').get(@index) else []
+}
+
+// It has the part's place, and the numbers, service and extension that are written there.
+pub spec fn Entry.is_as_written(self, plan: Plan, terms: Terms, text: [u8], part: Part) -> Bool {
+  parts = part.place.bytes_in(text).parts('/')
+  @place == part.place
+    and meaning.is_written_in_part(plan, terms, parts, part.index, @range, @service, @extension)
+}
+
+spec fn Entry.is_held(self, terms: Terms) -> Bool {
+  if terms.holdings is some(given) {
+    every number: Int {
+      if @range.has(number) { holdings.holds(given, number) }
+    }
+  }
 }
 
 pub data Problem { place: Place, reason: Reason }
 
-// Its reason is `not_held` just if its entry is otherwise good, and then has the true lowest number
-// and count.
-pub spec fn Problem.tells_what_is_not_held(self, plan: Plan, terms: Terms, text: [u8]) -> Bool {
-  written = @place.bytes_in(text)
-  :not_held(missing) = @reason else return not meaning.is_good_entry(plan, terms, written)
-  meaning.is_good_entry(plan, terms, written)
-    and terms.holdings is some(given)
-    and meaning.ends_in(plan, terms, meaning.numbers_part(written)) is some(ends)
-    and missing.is_true_of(given, ends.first, ends.last)
+pub spec fn Problem.tells_of_first_bad_part(self, plan: Plan, terms: Terms, text: [u8]) -> Bool {
+  lists.is_true_of_first_bad_part(@reason, plan, terms, @place.bytes_in(text))
 }
 
 // Why a request was refused. None of it is transferred then. A case's position is its value in C,
@@ -100,16 +116,61 @@ pub spec fn bad_places(plan: Plan, terms: Terms, text: [u8], places: [Place]) ->
   places.filter(place => not meaning.is_acceptable(plan, terms, place.bytes_in(text)))
 }
 
+// A range never rolls over or changes a digit that its end doesn't write, and an ending adds just
+// its own number.
+pub spec fn take_only_what_is_written(
+  entries: [Entry],
+  parts: [Part],
+  plan: Plan,
+  terms: Terms,
+  text: [u8],
+) -> Bool {
+  entries.size == parts.size and every at, entry in entries {
+    written = parts[at].bytes_in(text)
+    if parts[at].index == 0 {
+      meaning.never_rolls_over(plan, terms, written, entry.range)
+        and meaning.keeps_unwritten_digits(written, entry.range)
+    } else {
+      at > 0 and meaning.adds_just_its_number(entries[at - 1].range.last, written, entry.range)
+    }
+  }
+}
+
+spec fn has_doubtful_digits(plan: Plan, terms: Terms, list: [u8]) -> Bool {
+  meaning.has_falling_shorthand(plan, terms, list.parts('/')[0])
+    or meaning.extension_part(list).has('/')
+}
+
+spec fn are_read_from(
+  entries: [Entry],
+  parts: [Part],
+  plan: Plan,
+  terms: Terms,
+  text: [u8],
+) -> Bool {
+  take_only_what_is_written(entries, parts, plan, terms, text) and every at, entry in entries {
+    entry.is_as_written(plan, terms, text, parts[at])
+      and is_transferable(plan, terms, entry.service, entry.range)
+  }
+}
+
 pub fn read_entries(plan: Plan, terms: Terms, held: Held?, text: [u8]) -> List<Entry>
     fails Refusal {
   proved require has_good_area_code(plan, terms) and is_from_terms(held, terms)
 
-  // Nothing is skipped: each place has its entry, with the numbers that are written there.
-  claim if succeeds { result.map(entry => entry.place) == find_entries(text) }
+  // Nothing is skipped: each part has its entry, with the numbers that are written there.
+  spec parts = parts_at(text, find_entries(text))
+  claim if succeeds { result.size == parts.size }
   claim if succeeds {
-    every entry in result {
-      read_entry(plan, terms, written_at(text, entry.place)) returns listing
-        and listing.range == entry.range
+    every at, entry in result { entry.is_as_written(plan, terms, text, parts[at]) }
+  }
+
+  claim if succeeds {
+    every at, entry in result {
+      if parts[at].index == 0 {
+        read_entry(plan, terms, parts[at].bytes_in(text)) returns listing
+          and listing.range == entry.range
+      }
     }
   }
 
@@ -117,21 +178,14 @@ pub fn read_entries(plan: Plan, terms: Terms, held: Held?, text: [u8]) -> List<E
     every entry in result { is_transferable(plan, terms, entry.service, entry.range) }
   }
 
+  claim if succeeds { take_only_what_is_written(result, parts, plan, terms, text) }
+
   claim if succeeds {
-    every entry in result { entry.is_as_written(plan, terms, text) }
+    every entry in result { entry.is_held(terms) }
   }
 
   claim if succeeds {
-    every entry in result {
-      meaning.never_rolls_over(plan, terms, entry.place.bytes_in(text), entry.range)
-        and meaning.keeps_unwritten_digits(entry.place.bytes_in(text), entry.range)
-    }
-  }
-
-  claim if succeeds {
-    every entry in result {
-      not meaning.has_falling_shorthand(plan, terms, entry.place.bytes_in(text))
-    }
+    every place in find_entries(text) { not has_doubtful_digits(plan, terms, place.bytes_in(text)) }
   }
 
   // A request is refused just when something is wrong with it, and each bad entry is pointed out.
@@ -145,7 +199,7 @@ pub fn read_entries(plan: Plan, terms: Terms, held: Held?, text: [u8]) -> List<E
   }
 
   claim if fails :bad_entries(problems) {
-    every problem in problems { problem.tells_what_is_not_held(plan, terms, text) }
+    every problem in problems { problem.tells_of_first_bad_part(plan, terms, text) }
   }
 
   found = find_entries(text)
@@ -153,33 +207,60 @@ pub fn read_entries(plan: Plan, terms: Terms, held: Held?, text: [u8]) -> List<E
 
   var accepted = List<Entry>(), problems = List<Problem>(), listings = List<Listing>()
   for at, place in found {
-    invariant if problems.is_empty() { accepted.map(entry => entry.place) == found[..at] }
-    invariant problems.map(problem => problem.place) == bad_places(plan, terms, text, found[..at])
-    invariant every problem in problems { problem.tells_what_is_not_held(plan, terms, text) }
-    invariant every entry in accepted {
-      entry.is_as_written(plan, terms, text)
-        and meaning.never_rolls_over(plan, terms, entry.place.bytes_in(text), entry.range)
-        and meaning.keeps_unwritten_digits(entry.place.bytes_in(text), entry.range)
-        and not meaning.has_falling_shorthand(plan, terms, entry.place.bytes_in(text))
+    invariant if problems.is_empty() {
+      are_read_from(accepted, parts_at(text, found[..at]), plan, terms, text)
     }
+
+    invariant if problems.is_empty() {
+      every index, entry in accepted {
+        part = parts_at(text, found[..at])[index]
+        if part.index == 0 {
+          read_entry(plan, terms, part.bytes_in(text)) returns listing
+            and listing.range == entry.range
+        }
+      }
+    }
+
+    invariant every entry in accepted { entry.is_held(terms) }
+    invariant if problems.is_empty() {
+      every done in found[..at] { not has_doubtful_digits(plan, terms, done.bytes_in(text)) }
+    }
+
+    invariant problems.map(problem => problem.place) == bad_places(plan, terms, text, found[..at])
+    invariant every problem in problems { problem.tells_of_first_bad_part(plan, terms, text) }
 
     read_list(plan, terms, held, written_at(text, place), edit listings) catch reason {
       problems.push(Problem { place, reason })
       continue
     }
 
-    for listing in listings {
-      accepted.push(Entry {
-        place,
-        range: listing.range,
-        service: listing.service,
-        extension: listing.extension,
-      })
-    }
+    add_entries(edit accepted, place, listings)
   }
 
   if not problems.is_empty() { fail :bad_entries(problems) }
   accepted
+}
+
+fn add_entries(edit entries: List<Entry>, place: Place, listings: [Listing]) {
+  claim entries.size == (old entries).size + listings.size
+    and entries[..(old entries).size] == old entries
+  claim every at, listing in listings {
+    entries[(old entries).size + at] == Entry {
+      place,
+      range: listing.range,
+      service: listing.service,
+      extension: listing.extension,
+    }
+  }
+
+  for listing in listings {
+    entries.push(Entry {
+      place,
+      range: listing.range,
+      service: listing.service,
+      extension: listing.extension,
+    })
+  }
 }
 
 fn written_at(text: [u8], place: Place) -> [u8] {

@@ -95,3 +95,30 @@ proof fn trimming_keeps_digits(text: [u8]) {
     digits_around_gap(text[start..end], text[end..], [])
   }
 }
+
+proof fn replacing_keeps_byte(text: [u8], part: [u8], by: [u8], byte: u8) {
+  require part.size > 0, text.has(byte), not part.has(byte)
+  decreases text.size
+  claim text.replace(part, by).has(byte)
+
+  if text.find_bytes(part) is some(at) {
+    rest = text[at + part.size..]
+    prove text == text[..at] + part + rest
+    if rest.has(byte) { replacing_keeps_byte(rest, part, by, byte) }
+  }
+}
+
+pub proof fn ending_has_no_mark(text: [u8], mark: u8) {
+  require is_ending(text), "xXeE#".has(mark)
+  claim not text.has(mark)
+
+  if text.find(mark) is some(at) {
+    (lower, byte) = (text.lower_ascii(), mark.lower_ascii())
+    prove lower[at] == byte
+    spaced = lower.replace("\u{a0}", " ")
+    replacing_keeps_byte(lower, "\u{a0}", " ", byte)
+    replacing_keeps_byte(spaced, "\u{2013}", "-", byte)
+    replacing_keeps_byte(spaced.replace("\u{2013}", "-"), "\u{2014}", "-", byte)
+    prove tidied(text).trim().has(byte)
+  }
+}

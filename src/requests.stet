@@ -136,6 +136,7 @@ pub spec fn take_only_what_is_written(
   }
 }
 
+// Accepting it would take a range to roll over, or an extension to become part of a number.
 spec fn has_doubtful_digits(plan: Plan, terms: Terms, list: [u8]) -> Bool {
   meaning.has_falling_shorthand(plan, terms, list.parts('/')[0])
     or meaning.extension_part(list).has('/')

@@ -1,4 +1,4 @@
-// Why tidying and trimming a text leave its digits and their groups alone.
+// Why tidying and trimming a text leave its digits, their groups and an extension's mark alone.
 
 part of syntax
 

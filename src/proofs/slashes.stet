@@ -1,21 +1,21 @@
-// Why no slash follows an extension's mark in an acceptable list. The first part has no mark if
-// there's another, and neither has an ending.
+// How the rules on slash lists bear on extensions, and on entries with no slash.
 
 part of meaning
 
-proof fn mark_is_in_a_part(list: [u8], at: Int) {
+proof fn byte_is_in_a_part(list: [u8], at: Int) {
   require 0 <= at < list.size, list[at] != '/'
   decreases list.size
   claim any part in list.parts('/') { part.has(list[at]) }
 
   end = list.find_or_end('/')
   if at > end {
-    mark_is_in_a_part(list[end + 1..], at - end - 1)
+    byte_is_in_a_part(list[end + 1..], at - end - 1)
   } else {
     prove list.parts('/')[0][at] == list[at]
   }
 }
 
+// The first part has no extension's mark if there's another part, and neither has an ending.
 pub proof fn slash_after_extension(plan: Plan, terms: Terms, list: [u8]) {
   claim if extension_part(list).has('/') { not is_acceptable(plan, terms, list) }
 
@@ -32,6 +32,23 @@ pub proof fn slash_after_extension(plan: Plan, terms: Terms, list: [u8]) {
       syntax.ending_has_no_mark(parts[at], mark)
     }
 
-    mark_is_in_a_part(list, numbers_part(list).size)
+    byte_is_in_a_part(list, numbers_part(list).size)
   }
+}
+
+// With no slash, an entry is its only part, and none of the rules on endings comes into it.
+pub proof fn entry_with_no_slash_stands_alone(plan: Plan, terms: Terms, entry: [u8]) {
+  require not entry.has('/')
+  claim entry.parts('/') == [entry]
+  claim is_acceptable(plan, terms, entry)
+    == (is_good_entry(plan, terms, entry)
+      and ends_in(plan, terms, numbers_part(entry)) is some(ends)
+      and if terms.holdings is some(given) {
+        every number: Int {
+          if ends.first <= number <= ends.last { holds(given, number) }
+        }
+      })
+
+  parts_one(entry, '/')
+  prove is_acceptable(plan, terms, entry) == is_acceptable_part(plan, terms, [entry], 0)
 }

@@ -103,7 +103,6 @@ proof fn replacing_keeps_byte(text: [u8], part: [u8], by: [u8], byte: u8) {
 
   if text.find_bytes(part) is some(at) {
     rest = text[at + part.size..]
-    prove text == text[..at] + part + rest
     if rest.has(byte) { replacing_keeps_byte(rest, part, by, byte) }
   }
 }
@@ -115,6 +114,8 @@ pub proof fn ending_has_no_mark(text: [u8], mark: u8) {
   if text.find(mark) is some(at) {
     (lower, byte) = (text.lower_ascii(), mark.lower_ascii())
     prove lower[at] == byte
+
+    // None of the three replacements takes a mark away.
     spaced = lower.replace("\u{a0}", " ")
     replacing_keeps_byte(lower, "\u{a0}", " ", byte)
     replacing_keeps_byte(spaced, "\u{2013}", "-", byte)

@@ -8,11 +8,7 @@ proof fn byte_is_in_a_part(list: [u8], at: Int) {
   claim any part in list.parts('/') { part.has(list[at]) }
 
   end = list.find_or_end('/')
-  if at > end {
-    byte_is_in_a_part(list[end + 1..], at - end - 1)
-  } else {
-    prove list.parts('/')[0][at] == list[at]
-  }
+  if at > end { byte_is_in_a_part(list[end + 1..], at - end - 1) }
 }
 
 // The first part has no extension's mark if there's another part, and neither has an ending.
@@ -22,11 +18,7 @@ pub proof fn slash_after_extension(plan: Plan, terms: Terms, list: [u8]) {
   if extension_part(list).has('/') and is_acceptable(plan, terms, list) {
     parts = list.parts('/')
     mark = list[numbers_part(list).size]
-    prove "xXeE#".has(mark)
-    prove list.has('/')
-    prove parts.size > 1
     prove is_acceptable_part(plan, terms, parts, 1)
-    prove not parts[0].has(mark)
     prove every at in 1..parts.size { not parts[at].has(mark) } by {
       prove is_acceptable_part(plan, terms, parts, at)
       syntax.ending_has_no_mark(parts[at], mark)
@@ -49,6 +41,5 @@ pub proof fn entry_with_no_slash_stands_alone(plan: Plan, terms: Terms, entry: [
         }
       })
 
-  parts_one(entry, '/')
   prove is_acceptable(plan, terms, entry) == is_acceptable_part(plan, terms, [entry], 0)
 }

@@ -59,12 +59,21 @@ Entries are separated by line ends, commas or semicolons. Spaces, dots and paren
 | Shorthand range, whose end replaces the last digits | `020 555 0100-49`, `020 555 0195-205` |
 | Full range | `020 555 0100 to 020 555 0149`, or with a dash |
 | One number with an extension | `555 0100 x12`, or with `ext`, `ext.`, `extension` or `#` |
+| Slash list, whose endings each name one more number | `020 555 0100/05/12`, `555 0100-08 / 9 / 250` |
 
 A group is an unbroken run of digits. A shorthand end of two or more groups has to line up with its
 start: its groups have the same sizes, in order, as the start's last groups, either as it was written
 or in the plan's pattern. Whole groups must match, the end's first one too. So `020 555 01 00 - 01 49`
 and `+999205550100 to 555 0149` are accepted, and `020 555 0100 to 555 014` and `020 555 0100-49 12`
 are refused.
+
+An ending is one group, no longer than a shorthand end may be. It replaces the last digits of the
+number before its slash, which after a range is the range's end. So `555 0100/205/7` is 555 0100,
+555 0205 and 555 0207, and none of the numbers between them. An ending that names a lower number is
+refused, and one that names the same number is an overlap. Each number is checked as if it had been
+written in full. A bad list is reported once, at its start, with the reason of its first bad part.
+
+A slash can't follow an extension, since the 13 of `555 0100 x12/13` may be a second extension.
 
 A dash always marks a range, so `020-555-0100` is refused. NOTES.md says why, and has the finer rules.
 
@@ -75,6 +84,8 @@ reaches a number that isn't held.**
   `0800 000 100-149 123` ends at `0800 149 123`, even if 123 was meant as an extension.
 - A whole end needn't line up, even if it's local. With the pattern `209xxxxxx` and the area code 20,
   `020 900 0100 to 90149 12` is 14,813 numbers.
+- A slash after a number always marks an ending. `555 0100/49` is two numbers, even if it was meant
+  as a range, or 49 as an extension.
 - A comma always ends an entry. In area 345, `0345 1200,1234` is two numbers, even if 1234 was meant
   as an extension.
 - Where digits can be read as two numbers of the plan, one reading wins with no warning. Digits that
@@ -92,7 +103,8 @@ Start from `hosts/c/check_transfer.c`. The generated `phonelist.h` documents eve
    such as `20 xxx xxxx`, each with a service. Make it once. Threads may share it.
 2. `phonelist_read_request` takes the plan, the terms (an area code, the allowed services and any
    holdings) and the request's bytes. It gives a `Transfer`, or a `Refusal` with the place and reason
-   of each bad entry.
+   of each bad entry. In a `Transfer`, each part of a slash list is an entry of its own, with the place
+   of the whole list.
 3. A number is an `int64_t` of its international digits, such as 999205550100. A block is a `prefix`
    and a count of `free_digits`, so 9992055501 and 2 are `+999 20 555 01xx`.
 
@@ -101,7 +113,7 @@ order, touch, overlap and span services. If the field is left zero, there's no l
 - A holding that ends below its start, or has a number that isn't in the plan, gives the refusal
   `bad_holding`, with the first one's index, counted from 0.
 - An entry that's otherwise good, but has numbers in no holding, gets the reason `not_held`, with the
-  `lowest` of them and their `count`.
+  `lowest` of them and their `count`. In a slash list, those are of its first bad part alone.
 - The transfer's `remainder` has the `ranges` and `blocks` that are left behind. Its
   `transferred_counts` say how many of each holding's numbers are transferred, in the order given.
 
@@ -110,7 +122,8 @@ forms with a heap that has a `limit`, so that running out of memory ends only th
 bad argument, such as an area code that isn't UTF-8. A million ranges that need 8 million blocks
 took about 3 seconds and 420 MB. With holdings too, time and memory go by the count of blocks.
 100,000 entries against 100,000 holdings took about a second and 310 MB for 8 million blocks, and in a
-plan of 15 digits, 6 seconds and 1.1 GB for 30 million.
+plan of 15 digits, 6 seconds and 1.1 GB for 30 million. A list of a million endings took half a second
+and 175 MB.
 
 ## What's proved
 For any plan, terms and bytes:
@@ -119,18 +132,25 @@ For any plan, terms and bytes:
 - The text is cut into entries just at its separators, and only blanks and a byte order mark are left
   out. The entries are in order, and each has its true line and column.
 - A request is accepted just if its area code is usable, any holdings are good, it has an entry, and
-  every entry is good, and held if holdings are given. If it's refused for its entries, the refusal
-  points out each bad one and no other.
+  every part of every entry is good, and held if holdings are given. If it's refused for its entries,
+  the refusal points out each bad one and no other, and a slash list just once.
 - If the area code is usable and a holding is bad, the refusal names the first bad holding.
-- A refused entry's reason is `not_held` just if it's otherwise good. That reason has the lowest of
-  its numbers that are in no holding, and their true count.
+- An entry with no slash is its own only part, and no rule on endings bears on whether it's accepted.
+- A refused entry's reason is `not_held` just if its first bad part is otherwise good. That reason has
+  the lowest of that part's numbers that are in no holding, and their true count.
+- The reason is `ending_below_previous` just if the first bad part is an ending that names a lower
+  number than the one before its slash.
+- A request with a slash after an extension's mark, in the same entry, is refused.
 - A request with a shorthand end below the digits that it would replace is refused.
 - A number or a block is formatted with exactly its own digits and x's.
 - Checking a plan and reading a request always end, and never panic. They may run out of memory.
 
 For every request that's accepted:
-- Each entry's numbers are the digits that were written, after the plan's rules for prefixes and the
-  area code. No digit is lost, added or moved when punctuation is taken out.
+- The transfer has one entry for each part, in the order written, with the place of its whole list.
+- An ending's entry is one number, no lower than the last number of the entry before it. It ends in
+  the digits that were written, and has that number's others.
+- Each other entry's numbers are the digits that were written, after the plan's rules for prefixes
+  and the area code. No digit is lost, added or moved when punctuation is taken out.
 - They come only from the text before the entry's first `x`, `e` or `#`, in either case. Its extension
   is just the digits after that.
 - A shorthand range ends in the digits that were written, and never changes those in front of them.
@@ -166,12 +186,14 @@ For every request that's accepted with holdings:
 - They assume the claims of Stet's standard library, a few of which it doesn't prove itself.
 
 ## What's only tested
-- Which reason a refused entry or plan is given, apart from `not_held`, and the words for each.
+- Which reason a refused entry or plan is given, apart from `not_held` and `ending_below_previous`,
+  and the words for each.
 - The readable text as a whole, and where the spaces go in a formatted number.
 - The order of the overlaps, and that each entry that shares a number is named in one.
 - That a request gets the same answer with no-break spaces, long dashes and capitals as without.
 - The C side. `test/hosts.sh` runs the caller, and `hosts/c/tests.c` with four threads, damaged
-  requests, bad arguments and a million entries. The caller's reading of a file of holdings is in C.
+  requests, bad arguments, a million entries and a million endings. The caller's reading of a file of
+  holdings is in C.
 - That 100,000 entries against 100,000 holdings take seconds at most, whichever span the others.
 
 Only the arguments from C, such as whether a text is UTF-8, are checked at run time. The `panic` lines

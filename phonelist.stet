@@ -17,7 +17,7 @@ import ./src/requests { Entry, Refusal }
 
 // A request that was accepted.
 pub data Transfer {
-  // What was listed, in the request's order.
+  // What was listed, in the request's order, with an entry for each part of a slash list.
   entries: List<Entry>,
   // The requested numbers, lowest first, as ranges that neither overlap nor touch.
   ranges: List<Range>,

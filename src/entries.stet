@@ -79,6 +79,7 @@ pub spec fn is_transferable(plan: Plan, terms: Terms, service: Service, range: R
   }
 }
 
+// Reads an entry with no slash, or the first part of a slash list.
 pub fn read_entry(plan: Plan, terms: Terms, entry: [u8]) -> Listing fails Reason {
   proved require are_digits(terms.area_code)
 

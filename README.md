@@ -126,33 +126,40 @@ plan of 15 digits, 6 seconds and 1.1 GB for 30 million. A list of a million endi
 and 175 MB.
 
 ## What's proved
+A request's entry has one *part*, and one more for each ending after a slash. A part is *good* if it
+follows "What a request may say", and its numbers are all in the plan, under one allowed service.
+
 For any plan, terms and bytes:
-- A plan is accepted just if its prefixes and patterns follow the rules, and no number is of two
-  services.
-- The text is cut into entries just at its separators, and only blanks and a byte order mark are left
-  out. The entries are in order, and each has its true line and column.
-- A request is accepted just if its area code is usable, any holdings are good, it has an entry, and
-  every part of every entry is good, and held if holdings are given. If it's refused for its entries,
-  the refusal points out each bad one and no other, and a slash list just once.
-- If the area code is usable and a holding is bad, the refusal names the first bad holding.
-- An entry with no slash is its own only part, and no rule on endings bears on whether it's accepted.
-- A refused entry's reason is `not_held` just if its first bad part is otherwise good. That reason has
-  the lowest of that part's numbers that are in no holding, and their true count.
-- The reason is `ending_below_previous` just if the first bad part is an ending that names a lower
+- A plan is accepted exactly when its prefixes and patterns are well formed, and pass the checks in
+  NOTES.md. In an accepted plan, no number has two services.
+- The text is cut into entries at each line feed, comma and semicolon, and nowhere else. Apart from
+  those, only blanks and a byte order mark are left out.
+- The entries are in order, each with its true line and column. A column counts bytes, not characters.
+- A request is accepted exactly when all of these are true:
+  - The area code is empty, or is digits in a plan that has a trunk prefix. It needn't be a real area.
+  - The request has an entry, and every part of every entry is good.
+  - If holdings are given, each is a range of the plan's numbers, and every requested number is held.
+- A refusal for bad entries points out each bad entry once, and no other.
+- If a holding is bad, the refusal names the first bad one, unless the area code is bad too.
+- An entry's reason is `not_held` exactly when all that's wrong with its first bad part is numbers that
+  aren't held. The reason has the lowest of those numbers, and their true count.
+- The reason is `ending_below_previous` exactly when the first bad part is an ending that names a lower
   number than the one before its slash.
 - A request with a slash after an extension's mark, in the same entry, is refused.
 - A request with a shorthand end below the digits that it would replace is refused.
-- A number or a block is formatted with exactly its own digits and x's.
+- The rules on endings don't affect whether an entry with no slash is accepted.
+- `phonelist_Plan_format` and `phonelist_Plan_format_block` write exactly the digits and x's of the
+  number or block that they're given.
 - Checking a plan and reading a request always end, and never panic. They may run out of memory.
 
 For every request that's accepted:
 - The transfer has one entry for each part, in the order written, with the place of its whole list.
-- An ending's entry is one number, no lower than the last number of the entry before it. It ends in
-  the digits that were written, and has that number's others.
-- Each other entry's numbers are the digits that were written, after the plan's rules for prefixes
-  and the area code. No digit is lost, added or moved when punctuation is taken out.
-- They come only from the text before the entry's first `x`, `e` or `#`, in either case. Its extension
-  is just the digits after that.
+- An ending adds one number: the one before its slash, with its last digits replaced by the ending.
+  It's never lower than the one before the slash.
+- A number, or a range's start and end, has the digits that were written, after the plan's rules for
+  prefixes and the area code. No digit is lost, added or moved when punctuation is taken out.
+- A marked extension never becomes part of a number. Numbers come only from the text before an entry's
+  first `x`, `e` or `#`, in either case, and its extension is just the digits after that.
 - A shorthand range ends in the digits that were written, and never changes those in front of them.
 - No range changes more of its start's last digits than its end has, whether that end is shorthand,
   local or whole.
@@ -162,7 +169,7 @@ For every request that's accepted:
 - Every number in those blocks fits, in its length and its leading digits, one of the patterns that
   the plan was made from, whose service the terms allow.
 - The overlaps hold exactly the numbers that are in more than one entry.
-- It has a remainder just if holdings were given.
+- It has a remainder exactly when holdings were given.
 
 For every request that's accepted with holdings:
 - No number is transferred that isn't in a holding.
@@ -174,16 +181,17 @@ For every request that's accepted with holdings:
 - Each holding's count is exactly how many of its numbers are transferred.
 
 ### Where the proofs stop
-- What makes an entry good, and which numbers it means, is defined in `src/meaning.stet` and by the
+- What makes a part good, and which numbers it means, is defined in `src/meaning.stet` and by the
   spec functions of `src/syntax.stet` and `src/plans.stet`. The code is proved to agree with them.
   That they say what this page and NOTES.md do is only tested.
-- They're about what was written, and can't know what was meant. An extension with no mark, or a slip
-  that still reads as a good range, is transferred as it reads, unless it reaches a number that isn't
-  held. The holdings are taken as the registry gives them.
+- They're about what was written, and can't know what was meant. An extension with no mark or with just
+  a slash, or a slip that still reads as a good range or ending, is transferred as it reads, unless it
+  reaches a number that isn't held. So `071 234 5678/5550100` is two mobile numbers, even if the second
+  was meant as a local one. The holdings are taken as the registry gives them.
 - Only a shorthand end has to line up. One with more digits than its start's pattern allows for
   shorthand is a whole number, even if it's a local one, and may be grouped in any way.
 - They end at the values that the library returns, before those are handed to C.
-- They assume the claims of Stet's standard library, a few of which it doesn't prove itself.
+- They assume the claims of Stet's standard library, some of which it doesn't prove itself.
 
 ## What's only tested
 - Which reason a refused entry or plan is given, apart from `not_held` and `ending_below_previous`,

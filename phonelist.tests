@@ -633,6 +633,24 @@ test "anything but an ending after a slash is unreadable" {
   ])
 }
 
+test "an ending of over four digits is unreadable, even if it names the number that was meant" {
+  request = each(
+    "071 234 5678/5550100",
+    "555 0100/555014",
+    "555 0100/50105",
+    "555 0100/5550105",
+    "555 0100/05/00000",
+  )
+  expect read(request) fails Refusal.bad_entries([
+    Problem { place: Place { line: 1, column: 1, .. }, reason: :unreadable },
+  ])
+}
+
+test "an ending may have four digits, and a shorthand end more" {
+  expect read("555 0100/0105/1200").ranges == [only_555(100), only_555(105), only_555(1200)]
+  expect read("555 0100-50105").ranges == [range(999_20_555_0100, 999_20_555_0105)]
+}
+
 test "a list doesn't go on past a separator" {
   expect read(each("555 0100\n/05", "555 0100,/05")) fails Refusal.bad_entries([
     Problem { place: Place { offset: 9, .. }, reason: :unreadable },

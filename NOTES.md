@@ -24,6 +24,7 @@
 12. No shorter list of prefixes would cover exactly what's left behind.
 13. An ending after a slash adds just the one number that it names, and none of those in between.
 14. A request with no slash gets the answer that it got before there were slash lists.
+15. An ending never changes more than the last four digits of the number before its slash.
 
 ## Other rules
 - A dash always marks a range, so `020-555-0100` is refused. Otherwise `020 555 01-49`, a range with

@@ -80,7 +80,7 @@ export fn read_request(plan: Plan, terms: Terms, text: [u8]) -> Transfer fails R
     }
   }
 
-  // An ending adds just the one number that it names.
+  // An ending adds just the one number that it names, and changes four digits at most.
   claim if succeeds {
     every at, entry in result.entries {
       if parts[at].index != 0 {

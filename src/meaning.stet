@@ -203,7 +203,8 @@ pub spec fn good_ending(plan: Plan, terms: Terms, previous: Int, part: [u8]) -> 
 }
 
 // The range is one number, no lower than the one before the slash. It ends in the digits that were
-// written, and has that number's others. This looks at neither the plan nor the terms.
+// written, and has that number's others. Whatever was written, only its last four digits may
+// differ. This looks at neither the plan nor the terms.
 pub spec fn adds_just_its_number(previous: Number, part: [u8], range: Range) -> Bool {
   (ending, digits) = (digits_in(part), decimal(range.first))
   previous <= range.first
@@ -211,6 +212,7 @@ pub spec fn adds_just_its_number(previous: Number, part: [u8], range: Range) -> 
     and ending.size <= digits.size
     and digits[digits.size - ending.size..] == ending
     and differ_only_in_last(ending.size, decimal(previous), digits)
+    and differ_only_in_last(4, decimal(previous), digits)
 }
 
 // The ends of a slash list's part, if it's good and so are those before it. An entry with no slash

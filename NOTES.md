@@ -41,8 +41,8 @@
 - A slash list's parts are checked one at a time from the left, each in full, holdings included. So
   the rules here on an entry's reasons apply to each part, and `0900 123 456/` is refused for its
   service. A reason of `not_held` counts the numbers of just that part.
-- An ending may have as many digits as a shorthand end could after the number before its slash. That
-  number's pattern decides, and not the pattern of the list's first number.
+- An ending may have four digits, or fewer if a shorthand end couldn't have four after the number
+  before its slash. That number's pattern decides, and not the pattern of the list's first number.
 - An ending that's too long is unreadable. One that names a lower number is refused for that
   (`ending_below_previous`), before the number is checked against the plan.
 - An ending's number may be in another series than the one before it, or of another allowed service.

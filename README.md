@@ -67,8 +67,9 @@ or in the plan's pattern. Whole groups must match, the end's first one too. So `
 and `+999205550100 to 555 0149` are accepted, and `020 555 0100 to 555 014` and `020 555 0100-49 12`
 are refused.
 
-An ending is one group, no longer than a shorthand end may be. It replaces the last digits of the
-number before its slash, which after a range is the range's end. So `555 0100/205/7` is 555 0100,
+An ending is one group of four digits at most, and no longer than a shorthand end may be. A longer one
+is unreadable, even if it would name the number that was meant. An ending replaces the last digits of
+the number before its slash, which after a range is the range's end. So `555 0100/205/7` is 555 0100,
 555 0205 and 555 0207, and none of the numbers between them. An ending that names a lower number is
 refused, and one that names the same number is an overlap. Each number is checked as if it had been
 written in full. A bad list is reported once, at its start, with the reason of its first bad part.
@@ -86,6 +87,9 @@ reaches a number that isn't held.**
   `020 900 0100 to 90149 12` is 14,813 numbers.
 - A slash after a number always marks an ending. `555 0100/49` is two numbers, even if it was meant
   as a range, or 49 as an extension.
+- A short ending can still be mistaken, as where local numbers have four digits. In area 345,
+  `071 234 5678/6789` is two mobile numbers, even if 6789 was meant as a local one. With a digit
+  dropped, `555 0100/1200` becomes `555 0100/120`, which names 555 0120.
 - A comma always ends an entry. In area 345, `0345 1200,1234` is two numbers, even if 1234 was meant
   as an extension.
 - Where digits can be read as two numbers of the plan, one reading wins with no warning. Digits that
@@ -155,7 +159,7 @@ For any plan, terms and bytes:
 For every request that's accepted:
 - The transfer has one entry for each part, in the order written, with the place of its whole list.
 - An ending adds one number: the one before its slash, with its last digits replaced by the ending.
-  It's never lower than the one before the slash.
+  It's never lower than the one before the slash, and differs from it in the last four digits at most.
 - A number, or a range's start and end, has the digits that were written, after the plan's rules for
   prefixes and the area code. No digit is lost, added or moved when punctuation is taken out.
 - A marked extension never becomes part of a number. Numbers come only from the text before an entry's
@@ -186,8 +190,8 @@ For every request that's accepted with holdings:
   That they say what this page and NOTES.md do is only tested.
 - They're about what was written, and can't know what was meant. An extension with no mark or with just
   a slash, or a slip that still reads as a good range or ending, is transferred as it reads, unless it
-  reaches a number that isn't held. So `071 234 5678/5550100` is two mobile numbers, even if the second
-  was meant as a local one. The holdings are taken as the registry gives them.
+  reaches a number that isn't held. "Limits" has examples. The holdings are taken as the registry
+  gives them.
 - Only a shorthand end has to line up. One with more digits than its start's pattern allows for
   shorthand is a whole number, even if it's a local one, and may be grouped in any way.
 - They end at the values that the library returns, before those are handed to C.

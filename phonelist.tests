@@ -696,7 +696,15 @@ test "a list gives what its numbers would if they were written in full" (
     number = min(previous + step, 999_9999)
     var size = 1 + Int(draw) % 7
     while number / 10.pow(size) != previous / 10.pow(size) { size += 1 }
-    list.add("/" + "{number}".last_bytes(size))
+    ending = "{number}".last_bytes(size)
+    if size > 4 {
+      expect read("{list}/{ending}") fails Refusal.bad_entries([
+        Problem { reason: :unreadable, .. },
+      ])
+      continue
+    }
+
+    list.add("/{ending}")
     in_full.add(", 020 {number}")
     previous = number
   }

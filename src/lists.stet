@@ -7,6 +7,10 @@ import ./numbers { Number, Range }
 import ./plans { Plan, are_digits }
 import ./syntax
 
+// More digits after a slash may be a local number, or one with a digit dropped. As an ending,
+// either could name a stranger's number.
+const max_ending_digits = 4
+
 pub spec fn is_from_terms(held: Held?, terms: Terms) -> Bool {
   if terms.holdings is some(given) {
     held is some(checked) and checked.is_from(given)
@@ -165,7 +169,9 @@ fn read_ending(plan: Plan, terms: Terms, previous: Number, text: [u8]) -> Listin
   ending = syntax.read_ending(text) else fail :unreadable
   before = "{previous}"
   allocation = plan.allocation_of(before) else panic("the number before a slash is in the plan")
-  if ending.size > allocation.series.subscriber_digits() { fail :unreadable }
+  if ending.size > min(max_ending_digits, allocation.series.subscriber_digits()) {
+    fail :unreadable
+  }
 
   digits = before.first_bytes(before.size - ending.size) + ending
   if plans.number_of(digits) < previous { fail :ending_below_previous }

@@ -12,16 +12,17 @@ test "an ending replaces the last digits, and names just that number" {
     ("00", 999_20_555_0100),
     (" 205 ", 999_20_555_0205),
     ("0112", 999_20_555_0112),
-    ("9990000", 999_20_999_0000),
+    ("9999", 999_20_555_9999),
   )
   expect named_after(999_20_555_0100, ending) == range(number, number)
 }
 
 test "an ending never rolls over" {
-  expect named_after(
-    999_20_555_0199,
-    each("0", "00", "198", "0000000"),
-  ) fails :ending_below_previous
+  expect named_after(999_20_555_0199, each("0", "00", "198", "0000")) fails :ending_below_previous
+}
+
+test "an ending has four digits at most, whether it would name a higher number or a lower one" {
+  expect named_after(999_20_555_0100, each("50101", "9990000", "0000000")) fails :unreadable
 }
 
 test "an ending is no longer than a shorthand end, even if it would name a good number" {

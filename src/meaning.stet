@@ -181,12 +181,12 @@ pub spec fn from_abroad(plan: Plan, digits: [u8]) -> [u8]? {
   digits
 }
 
-// An ending is written over the last digits of the number before its slash, if it's no longer than
-// that number's shorthand end may be.
+// An ending is written over the last digits of the number before its slash, if it has four digits
+// at most, and no more than that number's shorthand end may have.
 pub spec fn named_digits(plan: Plan, previous: Int, part: [u8]) -> [u8]? {
   if previous < 0 or not syntax.is_ending(part) { return none }
   (before, ending) = (decimal(previous), digits_in(part))
-  if ending.size > (try plan.series_of(before)).longest_shorthand() { return none }
+  if ending.size > min(4, (try plan.series_of(before)).longest_shorthand()) { return none }
   before[..max(before.size - ending.size, 0)] + ending
 }
 

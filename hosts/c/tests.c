@@ -177,20 +177,41 @@ static void test_a_million_shuffled_ranges_become_one_block(void) {
   free(request);
 }
 
+// One list can reach only 10,000 numbers, so this one names each of them a hundred times.
 static void test_a_million_endings_in_one_list(void) {
   char *request = malloc((size_t)MILLION * LINE_SIZE), *end = request;
   CHECK(request);
   end += sprintf(end, "020 000 0000");
-  for (int i = 1; i <= MILLION; i++) end += sprintf(end, "/%d", 2 * i);
+  for (int i = 0; i < MILLION; i++) end += sprintf(end, "/%d", i / 100);
 
   clock_t start = clock();
   phonelist_Transfer transfer = accepted(&plan, request);
   CHECK(clock() - start < 5 * CLOCKS_PER_SEC);
-  CHECK(transfer.entries.size == MILLION + 1 && transfer.blocks.size == MILLION + 1);
-  for (int64_t i = 0; i <= MILLION; i++) {
-    phonelist_Entry entry = transfer.entries.data[i];
-    CHECK(entry.range.first == 999200000000 + 2 * i && entry.range.last == entry.range.first);
+  CHECK(transfer.entries.size == MILLION + 1 && transfer.blocks.size == 1);
+  for (int64_t i = 0; i < MILLION; i++) {
+    phonelist_Entry entry = transfer.entries.data[i + 1];
+    CHECK(entry.range.first == 999200000000 + i / 100 && entry.range.last == entry.range.first);
     CHECK(entry.place.offset == 0 && entry.place.size == end - request);
+  }
+  phonelist_drop_Transfer(&transfer);
+  free(request);
+}
+
+static void test_a_million_separate_numbers_in_long_lists(void) {
+  char *request = malloc((size_t)MILLION * LINE_SIZE), *end = request;
+  CHECK(request);
+  for (int first = 0; first < 2 * MILLION; first += 10000) {
+    end += sprintf(end, "\n020 %07d", first);
+    for (int ending = 2; ending < 10000; ending += 2) end += sprintf(end, "/%d", ending);
+  }
+
+  clock_t start = clock();
+  phonelist_Transfer transfer = accepted(&plan, request);
+  CHECK(clock() - start < 5 * CLOCKS_PER_SEC);
+  CHECK(transfer.entries.size == MILLION && transfer.blocks.size == MILLION);
+  for (int64_t i = 0; i < MILLION; i++) {
+    phonelist_Range range = transfer.entries.data[i].range;
+    CHECK(range.first == 999200000000 + 2 * i && range.last == range.first);
   }
   phonelist_drop_Transfer(&transfer);
   free(request);
@@ -293,6 +314,7 @@ int main(void) {
   test_threads_share_a_plan();
   test_a_million_shuffled_ranges_become_one_block();
   test_a_million_endings_in_one_list();
+  test_a_million_separate_numbers_in_long_lists();
   test_a_million_wide_ranges_in_a_large_plan();
   test_each_entry_spans_all_the_holdings();
   test_each_holding_spans_all_the_entries();

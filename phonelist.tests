@@ -197,6 +197,14 @@ test "a refusal says where each problem is, and what it is" {
     """
 }
 
+const unreadable_words = "can't read this entry: put a comma between separate numbers, "
+  + "a dash only in a range, and just the last digits after a slash"
+
+test "an unreadable entry is told what a comma, a dash and a slash are each for" {
+  entry = each("555 0100 / 555 0200", "555 0100 & 555 0200", "555 0100 x12/13")
+  expect explanation(entry) == "line 1, column 1: {unreadable_words}\n"
+}
+
 test "a slip in a range's end is refused" {
   entry = each(
     "020 555 0100 to 555 014",

@@ -61,6 +61,13 @@ expect 20 '020 555 0198/99/00\n555 0100, 0900 123 456/57\n' 1 \
 "line 1, column 1: the number after a slash is below the one before it
 line 2, column 11: this transfer can't include premium-rate numbers"
 
+unreadable="line 1, column 1: can't read this entry: put a comma between separate numbers, \
+a dash only in a range, and just the last digits after a slash"
+
+for request in '555 0100 / 555 0200' '555 0100 & 555 0200' '555 0100 x12/13'; do
+  expect 20 "$request" 1 "$unreadable"
+done
+
 expect 20 '555 0100\000\377' 1 \
   'line 1, column 1: expected a number, or two with one dash between them for a range'
 expect 20 '' 1 'the request lists no numbers'

@@ -205,6 +205,24 @@ test "an unreadable entry is told what a comma, a dash and a slash are each for"
   expect explanation(entry) == "line 1, column 1: {unreadable_words}\n"
 }
 
+table Mark | sign: Str {
+  comma    | ","
+  dash     | "-"
+  slash    | "/"
+}
+
+test "a customer who tries the first mark that a refusal names gets just their two numbers" (
+  forms: (Form, Form),
+  a: Offset,
+  b: Offset,
+) {
+  (one, other) = (forms.0.start + a.zero_pad(3), forms.1.start + b.zero_pad(3))
+  joint = each("/", " / ", " & ", " and ", " or ", "|", ": ", "\t")
+  advice = explanation(one + joint + other) else panic("the entry is unreadable")
+  marks = advice.words().filter_map(word => Mark.from_name(word))
+  expect ranges_of(read(one + marks[0].sign + other)) == [only_555(a), only_555(b)]
+}
+
 test "a slip in a range's end is refused" {
   entry = each(
     "020 555 0100 to 555 014",

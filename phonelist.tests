@@ -186,7 +186,7 @@ test "a refusal says where each problem is, and what it is" {
     """
   expect explanation(request) == """
     line 1, column 1: the range ends below its start
-    line 1, column 14: expected a number, or two with one dash between them for a range
+    line 1, column 14: {unreadable_words}
     line 2, column 1: a range can't have an extension
     line 2, column 17: the number is another country's
     line 3, column 1: no number in the plan begins this way

@@ -49,7 +49,8 @@ pub type Reason =
 // Says what's wrong with an entry, in words for the customer.
 export fn Reason.explain(self) -> Text {
   match self {
-    :unreadable => "expected a number, or two with one dash between them for a range"
+    :unreadable => "can't read this entry: put a comma between separate numbers, "
+      + "a dash only in a range, and just the last digits after a slash"
     :extension_on_range => "a range can't have an extension"
     :other_country => "the number is another country's"
     :needs_area_code => "the number needs its area code"

@@ -68,8 +68,7 @@ for request in '555 0100 / 555 0200' '555 0100 & 555 0200' '555 0100 x12/13'; do
   expect 20 "$request" 1 "$unreadable"
 done
 
-expect 20 '555 0100\000\377' 1 \
-  'line 1, column 1: expected a number, or two with one dash between them for a range'
+expect 20 '555 0100\000\377' 1 "$unreadable"
 expect 20 '' 1 'the request lists no numbers'
 expect 2o '555 0100' 1 'the area code has to be digits, in a plan that has a trunk prefix'
 

@@ -279,6 +279,33 @@ test "a no-break space isn't an entry" {
   expect read("\u{a0}") fails Refusal.no_entries
 }
 
+fn lines_and_columns(transfer: Transfer) -> List<(Size, Size)> {
+  transfer.entries.map(entry => (entry.place.line, entry.place.column))
+}
+
+test "a carriage return ends a line, and with a line feed it's still one line end" {
+  transfer = read("555 0100\r555 0101\r\n\r555 0101\r")
+  expect transfer.ranges == [range(999_20_555_0100, 999_20_555_0101)]
+  expect lines_and_columns(transfer) == [(1, 1), (2, 1), (4, 1)]
+  expect transfer.text.ends_with("Listed more than once:\n  +999 20 555 0101 (lines 2 and 4)\n")
+}
+
+const form_feed = "\u{c}"
+
+test "a form feed ends an entry, and doesn't begin a line" {
+  transfer = read("555 0100\n{form_feed}\n555 0101{form_feed}555 0102\n{form_feed}")
+  expect transfer.ranges == [range(999_20_555_0100, 999_20_555_0102)]
+  expect lines_and_columns(transfer) == [(1, 1), (3, 1), (3, 10)]
+  expect read("{form_feed}\r") fails Refusal.no_entries
+}
+
+test "a range doesn't go on past a line end or a page break" {
+  gap = each("\n", "\r", "\r\n", form_feed)
+  expect read("555 0100-{gap}555 0199") fails Refusal.bad_entries([
+    Problem { place: Place { line: 1, column: 1, .. }, reason: :unreadable },
+  ])
+}
+
 table Piece | typed: Str  | pasted: Str {
   number    | "555 0100"  | "555\u{a0}0100"
   range     | "5550100-9" | "5550100\u{2013}9"

@@ -69,6 +69,8 @@ for request in '555 0100 / 555 0200' '555 0100 & 555 0200' '555 0100 x12/13'; do
 done
 
 expect 20 '555 0100\000\377' 1 "$unreadable"
+expect 20 '555 0100-\r555 0199' 1 "$unreadable"
+expect 20 '\f\r' 1 'the request lists no numbers'
 expect 20 '' 1 'the request lists no numbers'
 expect 2o '555 0100' 1 'the area code has to be digits, in a plan that has a trunk prefix'
 
@@ -135,6 +137,12 @@ for line in '' '999205550100' '999205550100\n999205550199' '999205550100 9992055
   '999205550100 999205550199\000' '999205550100 18446745072915101815'; do
   expect_against "$hundred$line\n" 20 '555 0100' 2 \
     "line 2 of the holdings isn't two numbers, as in 999205550100 999205550199"
+done
+
+# These end an entry of a request, but not a line of the holdings.
+for byte in '\r' '\f'; do
+  expect_against "999205550200 999205550299$byte$hundred" 20 '555 0100' 2 \
+    "line 1 of the holdings isn't two numbers, as in 999205550100 999205550199"
 done
 
 expect 20 '555 0100' 2 "can't read the holdings: No such file or directory" "$work/missing"

@@ -25,6 +25,8 @@
 13. An ending after a slash adds just the one number that it names, and none of those in between.
 14. A request with no slash gets the answer that it got before there were slash lists.
 15. An ending never changes more than the last four digits of the number before its slash.
+16. My request gets the same answer, with the same lines and columns, whether its lines all end in
+    line feeds, in carriage returns or in both.
 
 ## Other rules
 - A dash always marks a range, so `020-555-0100` is refused. Otherwise `020 555 01-49`, a range with

@@ -341,6 +341,28 @@ test "a word processor's characters don't change the answer, wherever they are" 
   }
 }
 
+// The answer with its lines and columns, but without its offsets.
+fn placed_answer_to(text: Str) -> Text {
+  transfer = read(text) catch refusal { return refusal.explain() }
+  "{lines_and_columns(transfer)}\n{transfer.text}"
+}
+
+test "every kind of line end gives the same answer, and so does a page break for a comma" (
+  wishes: List<Wish>,
+  pieces: List<Piece>,
+) {
+  line_end = each("\n", "\r", "\r\n")
+  comma = each(",", form_feed)
+
+  // The good lines come first, so that some long requests are accepted.
+  var request = ""
+  for more in wishes.map(wish => "{wish.text()}\n") + pieces.map(piece => "{piece.typed}") {
+    request.add(more)
+    converted = request.replace("\n", line_end).replace(",", comma)
+    expect placed_answer_to(converted) == placed_answer_to(request)
+  }
+}
+
 test "an extension that's set apart isn't taken for a number" {
   expect read(each("555 0100;ext=12", "555 0100, x12", "555 0100,12")) fails Refusal.bad_entries(_)
 }

@@ -50,7 +50,9 @@ It exits with 0 if the request is accepted, and 1 if it's refused. It exits with
 couldn't be checked, as when the file is unreadable, a line isn't two numbers or a holding is bad.
 
 ## What a request may say
-Entries are separated by line ends, commas or semicolons. Spaces, dots and parentheses may group digits.
+Entries are separated by line ends, form feeds, commas or semicolons. A line ends in a line feed, a
+carriage return or the pair CR LF, and a form feed doesn't begin a new one. Spaces, dots and parentheses
+may group digits.
 
 | Form | Examples |
 |-|-|
@@ -136,8 +138,8 @@ follows "What a request may say", and its numbers are all in the plan, under one
 For any plan, terms and bytes:
 - A plan is accepted exactly when its prefixes and patterns are well formed, and pass the checks in
   NOTES.md. In an accepted plan, no number has two services.
-- The text is cut into entries at each line feed, comma and semicolon, and nowhere else. Apart from
-  those, only blanks and a byte order mark are left out.
+- The text is cut into entries at each line feed, carriage return, form feed, comma and semicolon, and
+  nowhere else. Apart from those, only blanks and a byte order mark are left out.
 - The entries are in order, each with its true line and column. A column counts bytes, not characters.
 - A request is accepted exactly when all of these are true:
   - The area code is empty, or is digits in a plan that has a trunk prefix. It needn't be a real area.
@@ -203,6 +205,7 @@ For every request that's accepted with holdings:
 - The readable text as a whole, and where the spaces go in a formatted number.
 - The order of the overlaps, and that each entry that shares a number is named in one.
 - That a request gets the same answer with no-break spaces, long dashes and capitals as without.
+- That it gets the same answer, with the same lines and columns, whichever line end it uses.
 - The C side. `test/hosts.sh` runs the caller, and `hosts/c/tests.c` with four threads, damaged
   requests, bad arguments, a million entries and a million endings. The caller's reading of a file of
   holdings is in C.

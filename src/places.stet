@@ -10,10 +10,18 @@ pub spec fn Place.bytes_in(self, text: [u8]) -> [u8] {
   if @offset + @size <= text.size { text[@offset..@offset + @size] } else { [] }
 }
 
+// U+000C is a form feed, which comes between pages.
 pub fn is_separator(byte: u8) -> Bool {
-  claim result == "\n,;".has(byte)
+  claim result == "\n\r\u{c},;".has(byte)
 
-  byte is '\n' | ',' | ';'
+  byte is '\n' | '\r' | '\u{c}' | ',' | ';'
+}
+
+// A carriage return and a line feed together are one line end, and the line ends at the second.
+fn ends_line(text: [u8], at: Int) -> Bool {
+  require 0 <= at < text.size
+
+  text[at] == '\n' or (text[at] == '\r' and text.get(at + 1) != '\n')
 }
 
 // Both bytes of a no-break space are blank, but neither is without the other.
@@ -21,12 +29,10 @@ pub fn is_blank(text: [u8], at: Int) -> Bool {
   require 0 <= at < text.size
 
   claim result
-    == (" \t\r".has(text[at])
-      or appears_at(text, "\u{a0}", at)
-      or appears_at(text, "\u{a0}", at - 1))
+    == (" \t".has(text[at]) or appears_at(text, "\u{a0}", at) or appears_at(text, "\u{a0}", at - 1))
 
   match text[at] {
-    ' ' | '\t' | '\r' => true
+    ' ' | '\t' => true
     0xc2 => text.get(at + 1) == 0xa0
     0xa0 => text.get(at - 1) == 0xc2
     else => false
@@ -68,17 +74,23 @@ spec fn are_separated(places: [Place], text: [u8]) -> Bool {
   }
 }
 
-// Lines and columns are counted from the start of the text, and only a line feed ends a line.
+// A line end comes just before `at`.
+spec fn begins_line(text: [u8], at: Int) -> Bool {
+  (appears_at(text, "\n", at - 1) or appears_at(text, "\r", at - 1))
+    and not appears_at(text, "\r\n", at - 1)
+}
+
+// Lines and columns are counted from the start of the text.
 spec fn is_at(text: [u8], offset: Int, line: Int, column: Int) -> Bool {
   line_start = offset - (column - 1)
   start_of_text(text) <= line_start <= offset <= text.size
-    and line == 1 + text[..offset].count_of('\n')
-    and (line_start == start_of_text(text) or text[line_start - 1] == '\n')
-    and every at in line_start..offset { text[at] != '\n' }
+    and line == 1 + range_list(0, offset).count(at => begins_line(text, at + 1))
+    and (line_start == start_of_text(text) or begins_line(text, line_start))
+    and every at in line_start..offset { not begins_line(text, at + 1) }
 }
 
-// Splits a request at line ends, commas and semicolons, and leaves out the blanks around each
-// entry.
+// Splits a request at line ends, form feeds, commas and semicolons, and leaves out the blanks
+// around each entry.
 pub fn find_entries(text: [u8]) -> List<Place> {
   claim every place in result { place.offset + place.size <= text.size }
   claim take_in_all(result, text, start_of_text(text), text.size)
@@ -103,7 +115,7 @@ pub fn find_entries(text: [u8]) -> List<Place> {
     decreases text.size - at
 
     if is_separator(text[at]) or is_blank(text, at) {
-      if text[at] == '\n' { (line, line_start) = (line + 1, at + 1) }
+      if ends_line(text, at) { (line, line_start) = (line + 1, at + 1) }
       at += 1
     } else {
       end = entry_end(text, at)

@@ -11,7 +11,9 @@ test located {
   "\u{feff}1\n2"                => ["1:1", "2:2"]
   "\u{a0}1\u{a0}2\u{a0},\u{a0}" => ["1:1\u{a0}2"]
   "\u{a3}1\u{e0}"               => ["1:\u{a3}1\u{e0}"]  // Each shares a byte with a no-break space.
-  "1\r2"                        => ["1:1\r2"]
+  "1\r2"                        => ["1:1", "2:2"]
+  "1\n\r2\r\r\n3"               => ["1:1", "3:2", "5:3"]
+  "1 \u{c} 2"                   => ["1:1", "1:2"]
 }
 
 test "a column counts bytes from the start of its line, without a byte order mark" {

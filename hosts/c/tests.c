@@ -128,7 +128,7 @@ static void test_a_bad_argument_spares_the_plan(void) {
 
 // Damages a good request at random. No call may stop, or leave anything on its heap.
 static void *read_damaged_requests(void *seed_at) {
-  static const char marks[] = "00123456789 +-/.(),;\nxeto#\t\xe2\x80\x93\xff";
+  static const char marks[] = "00123456789 +-/.(),;\n\r\fxeto#\t\xe2\x80\x93\xff";
   unsigned *seed = seed_at;
   phonelist_Heap heap = {0};
   int accepted_count = 0;

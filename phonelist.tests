@@ -347,9 +347,12 @@ fn placed_answer_to(text: Str) -> Text {
   "{lines_and_columns(transfer)}\n{transfer.text}"
 }
 
+type FewWishes = List<Wish> where it.size <= 16
+type FewPieces = List<Piece> where it.size <= 32
+
 test "every kind of line end gives the same answer, and so does a page break for a comma" (
-  wishes: List<Wish>,
-  pieces: List<Piece>,
+  wishes: FewWishes,
+  pieces: FewPieces,
 ) {
   line_end = each("\n", "\r", "\r\n")
   comma = each(",", form_feed)

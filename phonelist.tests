@@ -380,6 +380,27 @@ test "an area code is digits, in a plan that has local numbers" {
   expect read_request(closed, sample_terms(), "20 123") fails Refusal.bad_area_code
 }
 
+fn read_in_area(area_code: Str, text: Str) -> Transfer {
+  read_request(sample_plan(), Terms { ..sample_terms(), area_code }, text)
+}
+
+test "an area code that begins no number is bad, whatever the request says" {
+  area_code = each("020", "29", "2o", "34512345", "20" + "0".repeat(30))
+  request = each("555 0100", "020 555 0100", "call us", "")
+  expect read_in_area(area_code, request) fails Refusal.bad_area_code
+}
+
+test "an area code may begin a number of any service, or be empty" {
+  expect read_in_area("71", "234 5678").ranges == [range(999_71_234_5678, 999_71_234_5678)]
+  expect read_in_area(each("900", "", "3", "3451234"), "020 555 0100").ranges == [only_555(100)]
+}
+
+test "an area code may begin with the trunk prefix, if a number does" {
+  plan = Plan.new(dialing("7", "8", "810"), [series("812 xxx xxxx")])
+  expect read_request(plan, Terms { ..sample_terms(), area_code: "812" }, "555 0100").ranges
+    == [range(7_812_555_0100, 7_812_555_0100)]
+}
+
 test "a block may span two services, if both were listed" {
   plan = Plan.new(
     dialing("9", "0", "00"),
@@ -416,7 +437,7 @@ test "the first bad holding refuses any request" {
 }
 
 test "a bad area code comes before a bad holding" {
-  terms = Terms { ..sample_terms(), area_code: "2o", holdings: [holding(0, 5)] }
+  terms = Terms { ..sample_terms(), area_code: each("2o", "29"), holdings: [holding(0, 5)] }
   expect read_request(sample_plan(), terms, "555 0100") fails Refusal.bad_area_code
 }
 

@@ -72,7 +72,14 @@ expect 20 '555 0100\000\377' 1 "$unreadable"
 expect 20 '555 0100-\r555 0199' 1 "$unreadable"
 expect 20 '\f\r' 1 'the request lists no numbers'
 expect 20 '' 1 'the request lists no numbers'
-expect 2o '555 0100' 1 'the area code has to be digits, in a plan that has a trunk prefix'
+
+bad_area_code='the area code has to be digits that begin a number, in a plan that has a trunk prefix'
+
+for area_code in 020 29 2o 34512345; do
+  for request in '555 0100' '020 555 0100'; do
+    expect "$area_code" "$request" 2 "$bad_area_code"
+  done
+done
 
 # Takes what a file of holdings has in it, and then the same as `expect`.
 expect_against() {
@@ -128,8 +135,7 @@ for holding in '999205550300 999205550299' '999219999990 999220000000' '0 5' \
   done
 done
 
-expect_against '0 5\n' 2o '555 0100' 1 \
-  'the area code has to be digits, in a plan that has a trunk prefix'
+expect_against '0 5\n' 2o '555 0100' 2 "$bad_area_code"
 
 # The last of these would be 999205550199 if it wrapped around at 64 bits.
 for line in '' '999205550100' '999205550100\n999205550199' '999205550100 999205550199 7' \

@@ -27,6 +27,7 @@
 15. An ending never changes more than the last four digits of the number before its slash.
 16. My request gets the same answer, with the same lines and columns, whether its lines all end in
     line feeds, in carriage returns or in both.
+17. My entries are never blamed when the registry's area code begins no number of the plan.
 
 ## Other rules
 - A dash always marks a range, so `020-555-0100` is refused. Otherwise `020 555 01-49`, a range with

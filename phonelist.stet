@@ -117,6 +117,11 @@ export fn read_request(plan: Plan, terms: Terms, text: [u8]) -> Transfer fails R
     every problem in problems { problem.tells_of_first_bad_part(plan, terms, text) }
   }
 
+  // The customer's entries are never blamed for an area code that begins no number.
+  claim if terms.area_code.size > 0 and not plan.has_number_under(terms.area_code) {
+    fails :bad_area_code
+  }
+
   // Only a bad area code comes before a bad holding, and the first one is pointed out.
   claim (fails :bad_holding(_))
     == (requests.has_good_area_code(plan, terms) and not requests.has_good_holdings(plan, terms))

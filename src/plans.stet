@@ -189,6 +189,15 @@ pub spec fn Plan.has(self, number: Int) -> Bool {
   any series in @series() { series.has(@dialing.country_code, number) }
 }
 
+// Some number of the plan begins with these digits after its country code.
+pub spec fn Plan.has_number_under(self, digits: [u8]) -> Bool {
+  any number: Int {
+    number >= 0
+      and @has(number)
+      and decimal(number).starts_with(@dialing.country_code.bytes + digits)
+  }
+}
+
 pub proof fn plan_has_only_numbers(plan: Plan, number: Int) {
   claim if plan.has(number) { 1 <= number <= 999_999_999_999_999 }
 }

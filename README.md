@@ -47,7 +47,8 @@ each line. An empty file means that the customer holds nothing.
     line 1, column 1: the customer doesn't hold +999205550300 and 9849 more
 
 It exits with 0 if the request is accepted, and 1 if it's refused. It exits with 2 if the request
-couldn't be checked, as when the file is unreadable, a line isn't two numbers or a holding is bad.
+couldn't be checked, as when the area code or a holding is bad, the file is unreadable or one of its
+lines isn't two numbers.
 
 ## What a request may say
 Entries are separated by line ends, form feeds, commas or semicolons. A line ends in a line feed, a
@@ -97,8 +98,8 @@ reaches a number that isn't held.**
 - Where digits can be read as two numbers of the plan, one reading wins with no warning. Digits that
   begin with the trunk prefix are never local, and after a country code that prefix is dropped only if
   the digits don't begin a series as they stand.
-- The plan lists no area codes. The terms' area code is just digits that go in front, and a start is
-  in that area if it begins with them. So in area 20, with `208 xxx xxx` and `20 9xx xxxx`,
+- The plan lists no area codes. The terms' area code may be any digits that begin a number, and a
+  start is in that area if it begins with them. So in area 20, with `208 xxx xxx` and `20 9xx xxxx`,
   `0208 999 100 to 999 1499` is 992,400 numbers.
 - Parentheses needn't close, so `555 01 (49` is `555 0149`.
 
@@ -113,6 +114,10 @@ Start from `hosts/c/check_transfer.c`. The generated `phonelist.h` documents eve
    of the whole list.
 3. A number is an `int64_t` of its international digits, such as 999205550100. A block is a `prefix`
    and a count of `free_digits`, so 9992055501 and 2 are `+999 20 555 01xx`.
+
+An area code has to be empty, or digits that begin some number of the plan after its country code, in a
+plan that has a trunk prefix. That number may be of any service, allowed or not. Any other area code,
+such as `020` for `20`, gives the refusal `bad_area_code`, whatever the request says.
 
 To give holdings, set `terms.holdings.is_some`, and put the list in its `value`. They may come in any
 order, touch, overlap and span services. If the field is left zero, there's no list, and no check.
@@ -142,9 +147,10 @@ For any plan, terms and bytes:
   nowhere else. Apart from those, only blanks and a byte order mark are left out.
 - The entries are in order, each with its true line and column. A column counts bytes, not characters.
 - A request is accepted exactly when all of these are true:
-  - The area code is empty, or is digits in a plan that has a trunk prefix. It needn't be a real area.
+  - The area code is empty, or is digits that begin a number, in a plan that has a trunk prefix.
   - The request has an entry, and every part of every entry is good.
   - If holdings are given, each is a range of the plan's numbers, and every requested number is held.
+- The refusal is `bad_area_code` exactly when the area code is anything else, so no entry is blamed.
 - A refusal for bad entries points out each bad entry once, and no other.
 - If a holding is bad, the refusal names the first bad one, unless the area code is bad too.
 - An entry's reason is `not_held` exactly when all that's wrong with its first bad part is numbers that

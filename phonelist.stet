@@ -117,6 +117,8 @@ export fn read_request(plan: Plan, terms: Terms, text: [u8]) -> Transfer fails R
     every problem in problems { problem.tells_of_first_bad_part(plan, terms, text) }
   }
 
+  claim (fails :bad_area_code) == not requests.has_good_area_code(plan, terms)
+
   // The customer's entries are never blamed for an area code that begins no number.
   claim if terms.area_code.size > 0 and not plan.has_number_under(terms.area_code) {
     fails :bad_area_code

@@ -408,7 +408,8 @@ test "a block may span two services, if both were listed" {
       series("5{digit}xx", if digit < 5 { :geographic } else { :mobile })
     }),
   )
-  transfer = read_request(plan, sample_terms(), "05000-05499, 05500-05999")
+  terms = Terms { ..sample_terms(), area_code: "" }
+  transfer = read_request(plan, terms, "05000-05499, 05500-05999")
   expect transfer.blocks == [Block { prefix: 95, free_digits: 3 }]
 }
 

@@ -73,6 +73,16 @@ pub fn NumberSet.first_missing(self, range: Range) -> Number? {
   if held.last < range.last { held.last + 1 } else { none }
 }
 
+pub fn NumberSet.has_any(self, range: Range) -> Bool {
+  claim result == any number: Int { range.has(number) and @has(number) }
+
+  at = @ranges.partition_point(member => member.last < range.first)
+  member = @ranges.get(at) else return false
+  spec lowest = max(member.first, range.first)
+  prove if member.first <= range.last { range.has(lowest) and @has(lowest) }
+  member.first <= range.last
+}
+
 pub fn NumberSet.without(self, other: NumberSet) -> NumberSet {
   claim every number: Int {
     result.has(number) == (@has(number) and not other.has(number))

@@ -291,26 +291,28 @@ fn allocate(dialing: Dialing, series: Series, index: Size) -> Allocation fails B
     fail :bad_pattern(index)
   }
 
-  whole = dialing.country_code + places
-  if whole.size > max_digits { fail :too_long(index) }
+  if dialing.country_code.size + places.size > max_digits { fail :too_long(index) }
   if may_look_international(dialing, leading) { fail :looks_international(index) }
 
-  spec prefix = dialing.country_code.bytes + leading.bytes
-  spec free = places.size - leading.size
+  prefix = dialing.country_code + leading
+  range = range_under(prefix, places.size - leading.size)
+  Allocation { series, prefix, national_length: places.size, range }
+}
 
-  // The first number has a 0 for each x, and the last has a 9.
-  proof fills_xs(prefix, free, "0")
-  proof fills_xs(prefix, free, "9")
-  proof range_of_pattern(prefix, free)
-  first = number_of(whole.replace("x", "0"))
-  last = number_of(whole.replace("x", "9"))
-  if last < first { panic("nines are larger than zeros") }
-  Allocation {
-    series,
-    prefix: dialing.country_code + leading,
-    national_length: places.size,
-    range: Range { first, last },
+// Returns the numbers that are `prefix` and then `free` more digits.
+fn range_under(prefix: Str, free: Size) -> Range {
+  proved require are_digits(prefix) and 1 <= prefix.size <= 15 - free and prefix[0] != '0'
+
+  claim every number: Int {
+    result.has(number)
+      == (number >= 0 and fits(decimal(number), prefix.bytes + repeated_byte('x', free)))
   }
+
+  proof range_of_pattern(prefix, free)
+  first = number_of(prefix + "0".repeat(free))
+  last = number_of(prefix + "9".repeat(free))
+  if last < first { panic("nines are larger than zeros") }
+  Range { first, last }
 }
 
 // How many digits follow the area code, or if the pattern shows none, how many are free.
@@ -419,6 +421,27 @@ pub fn Plan.has_all(self, range: Range) -> Bool {
   }
 
   @all_numbers.first_missing(range) is none
+}
+
+// Says whether some number begins with `digits` after the country code. That takes one search for
+// each length that it could have, however many series there are.
+pub fn Plan.has_any_under(self, digits: Str) -> Bool {
+  proved require are_digits(digits)
+
+  claim result == @has_number_under(digits)
+
+  prefix = @dialing.country_code + digits
+  for size in prefix.size..max_digits + 1 {
+    invariant every number: Int {
+      if number >= 0 and @has(number) and decimal(number).starts_with(prefix) {
+        decimal(number).size >= size
+      }
+    }
+
+    if @all_numbers.has_any(range_under(prefix, size - prefix.size)) { return true }
+  }
+
+  false
 }
 
 // Writes a number as "+999 20 555 0100". One that isn't in the plan is written without spaces.

@@ -58,7 +58,8 @@ pub spec fn Problem.tells_of_first_bad_part(self, plan: Plan, terms: Terms, text
 // Why a request was refused. None of it is transferred then. A case's position is its value in C,
 // so a new one goes last.
 pub type Refusal =
-  // The terms' area code isn't digits, or the plan has no trunk prefix and so no local numbers.
+  // The terms' area code isn't digits that begin a number of the plan, or the plan has no trunk
+  // prefix and so no local numbers.
   | bad_area_code
   | no_entries
   // There's a problem for each entry that's wrong, in the request's order.
@@ -71,7 +72,8 @@ pub type Refusal =
 // it's safe to log.
 export fn Refusal.explain(self) -> Text {
   match self {
-    :bad_area_code => "the area code has to be digits, in a plan that has a trunk prefix\n"
+    :bad_area_code =>
+      "the area code has to be digits that begin a number, in a plan that has a trunk prefix\n"
     :no_entries => "the request lists no numbers\n"
     :bad_entries(problems) => {
       var text = ""
@@ -88,7 +90,8 @@ export fn Refusal.explain(self) -> Text {
 
 pub spec fn has_good_area_code(plan: Plan, terms: Terms) -> Bool {
   plans.are_digits(terms.area_code)
-    and (terms.area_code.size == 0 or plan.dialing.trunk_prefix.size > 0)
+    and (terms.area_code.size == 0
+      or (plan.dialing.trunk_prefix.size > 0 and plan.has_number_under(terms.area_code)))
 }
 
 pub spec fn has_good_holdings(plan: Plan, terms: Terms) -> Bool {
@@ -272,5 +275,8 @@ fn written_at(text: [u8], place: Place) -> [u8] {
 
 // Without a trunk prefix, nothing would tell a local number from a national one.
 fn is_usable(area_code: Str, plan: Plan) -> Bool {
-  area_code.is_empty() or (plans.is_digits(area_code) and not plan.dialing.trunk_prefix.is_empty())
+  area_code.is_empty()
+    or (plans.is_digits(area_code)
+      and not plan.dialing.trunk_prefix.is_empty()
+      and plan.has_any_under(area_code))
 }

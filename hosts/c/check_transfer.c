@@ -106,6 +106,11 @@ static phonelist_Holding *read_holdings(const char *path, size_t *count) {
 // The library's texts have no zero byte after them.
 static void print(phonelist_Text text, FILE *file) { fwrite(text.data, 1, text.size, file); }
 
+// The area code and the holdings come from the registry, and not from the customer.
+static bool is_registrys_mistake(const phonelist_Refusal *refusal) {
+  return refusal->kind == phonelist_Refusal_bad_area_code || refusal->kind == phonelist_Refusal_bad_holding;
+}
+
 static int check(const phonelist_Plan *plan, const phonelist_Terms *terms, phonelist_Bytes request) {
   enum { STOPPED = -1 };
 
@@ -122,8 +127,7 @@ static int check(const phonelist_Plan *plan, const phonelist_Terms *terms, phone
       status = ACCEPTED;
     } else if (phonelist_try_Refusal_explain(&heap, &answer.failed, &explanation) == phonelist_RETURNED) {
       print(explanation, stderr);
-      // A bad holding is the registry's mistake, and not the customer's.
-      status = answer.failed.kind == phonelist_Refusal_bad_holding ? TROUBLE : REFUSED;
+      status = is_registrys_mistake(&answer.failed) ? TROUBLE : REFUSED;
     }
   }
 

@@ -106,12 +106,6 @@ proof fn xs_come_last(places: [u8]) {
     == every at in leading..places.size { places[at] == 'x' }
 }
 
-proof fn fills_xs(prefix: [u8], free: Int, digit: [u8]) {
-  require free >= 0, digit.size == 1, not prefix.has('x')
-  claim (prefix + repeated_byte('x', free)).replace("x", digit)
-    == prefix + repeated_byte(digit[0], free)
-}
-
 // The numbers from all zeros to all nines are just those that fit the pattern.
 proof fn range_of_pattern(prefix: [u8], free: Int) {
   require free >= 0, prefix.size > 0, prefix[0] != '0', every byte in prefix { byte.is_digit() }

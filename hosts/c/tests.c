@@ -126,6 +126,43 @@ static void test_a_bad_argument_spares_the_plan(void) {
   phonelist_drop_Transfer(&transfer);
 }
 
+typedef struct {
+  phonelist_TryStatus status;
+  // The lowest range that was transferred, or zeros if the call was stopped.
+  phonelist_Range range;
+} Served;
+
+// Serves a good request as README.md tells a daemon to.
+static Served serve(const phonelist_Terms *given, const char *request, size_t limit) {
+  static phonelist_Heap heap;
+  heap.limit = limit;
+  phonelist_TransferOrRefusal answer;
+  Served served = {.status = phonelist_try_read_request(&heap, &plan, given, bytes(request), &answer)};
+  if (served.status == phonelist_RETURNED) {
+    CHECK(answer.kind == phonelist_TransferOrRefusal_ok);
+    served.range = answer.ok.ranges.data[0];
+    phonelist_try_drop_Transfer(&heap, &answer.ok);
+  }
+
+  return served;
+}
+
+enum { AMPLE_LIMIT = 1 << 20 };
+
+static bool accepts_the_next_request(void) {
+  Served served = serve(&terms, "555 0100", AMPLE_LIMIT);
+  return served.range.first == 999205550100 && served.range.last == 999205550100;
+}
+
+static void test_a_daemon_carries_on_after_a_stopped_call(void) {
+  const phonelist_Terms not_utf8 = {.area_code = TEXT("\xff"), .services = terms.services};
+  CHECK(accepts_the_next_request());
+  CHECK(serve(&not_utf8, "555 0100", AMPLE_LIMIT).status == phonelist_PANICKED);
+  CHECK(accepts_the_next_request());
+  CHECK(serve(&terms, "555 0001-9998", 64).status == phonelist_OUT_OF_MEMORY);
+  CHECK(accepts_the_next_request());
+}
+
 // Damages a good request at random. No call may stop, or leave anything on its heap.
 static void *read_damaged_requests(void *seed_at) {
   static const char marks[] = "00123456789 +-/.(),;\n\r\fxeto#\t\xe2\x80\x93\xff";
@@ -311,6 +348,7 @@ int main(void) {
   test_the_reasons_keep_their_values();
   test_running_out_of_memory_spares_the_plan();
   test_a_bad_argument_spares_the_plan();
+  test_a_daemon_carries_on_after_a_stopped_call();
   test_threads_share_a_plan();
   test_a_million_shuffled_ranges_become_one_block();
   test_a_million_endings_in_one_list();

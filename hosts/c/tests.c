@@ -163,6 +163,19 @@ static void test_a_daemon_carries_on_after_a_stopped_call(void) {
   CHECK(accepts_the_next_request());
 }
 
+static void test_a_daemon_carries_on_wherever_memory_runs_out(void) {
+  const char *request = "555 0001-9998/9, 555 0120 x7\n071 000 0001 to 079 999 9998";
+  size_t limit = 8;
+  Served served;
+  while ((served = serve(&terms, request, limit)).status != phonelist_RETURNED) {
+    CHECK(served.status == phonelist_OUT_OF_MEMORY && limit < AMPLE_LIMIT);
+    CHECK(accepts_the_next_request());
+    limit += 8;
+  }
+
+  CHECK(limit > 8 && served.range.first == 999205550001 && served.range.last == 999205559999);
+}
+
 // Damages a good request at random. No call may stop, or leave anything on its heap.
 static void *read_damaged_requests(void *seed_at) {
   static const char marks[] = "00123456789 +-/.(),;\n\r\fxeto#\t\xe2\x80\x93\xff";
@@ -348,6 +361,7 @@ int main(void) {
   test_the_reasons_keep_their_values();
   test_running_out_of_memory_spares_the_plan();
   test_a_bad_argument_spares_the_plan();
+  test_a_daemon_carries_on_wherever_memory_runs_out();
   test_a_daemon_carries_on_after_a_stopped_call();
   test_threads_share_a_plan();
   test_a_million_shuffled_ranges_become_one_block();

@@ -128,13 +128,23 @@ order, touch, overlap and span services. If the field is left zero, there's no l
 - The transfer's `remainder` has the `ranges` and `blocks` that are left behind. Its
   `transferred_counts` say how many of each holding's numbers are transferred, in the order given.
 
-The library sets no limit on a request's size. Call it as the sample does, by the `phonelist_try_`
-forms with a heap that has a `limit`, so that running out of memory ends only that call. So does a
-bad argument, such as an area code that isn't UTF-8. A million ranges that need 8 million blocks
+The library sets no limit on a request's size. A million ranges that need 8 million blocks
 took about 3 seconds and 420 MB. With holdings too, time and memory go by the count of blocks.
 100,000 entries against 100,000 holdings took about a second and 310 MB for 8 million blocks, and in a
 plan of 15 digits, 6 seconds and 1.1 GB for 30 million. A list of a million endings took half a second
 and 175 MB.
+
+### Carrying on after a stopped call
+A call is stopped if it runs out of memory, or has a bad argument, such as an area code that isn't
+UTF-8. **Its heap is then lost, with every value that was made on it.** Each later call on that heap
+gives `phonelist_HEAP_LOST`, even after `phonelist_free_heap`. To carry on, a daemon must do as the
+sample does:
+1. Make the plan with no heap, or on one that no request uses.
+2. Give each request a fresh heap, as in `phonelist_Heap heap = {.limit = 1 << 30};`.
+3. Make the request's calls on that heap, by the `phonelist_try_` forms, and use a result only if the
+   status is `phonelist_RETURNED`. A plain call that's stopped aborts the whole process.
+4. Copy what it needs from the answer, and then call `phonelist_free_heap`. A freed heap is lost too,
+   even if no call was stopped, so the next request begins again at step 2.
 
 ## What's proved
 A request's entry has one *part*, and one more for each ending after a slash. A part is *good* if it
@@ -215,6 +225,7 @@ For every request that's accepted with holdings:
 - The C side. `test/hosts.sh` runs the caller, and `hosts/c/tests.c` with four threads, damaged
   requests, bad arguments, a million entries and a million endings. The caller's reading of a file of
   holdings is in C.
+- That a daemon that follows the steps above carries on after a bad argument or a lack of memory.
 - That 100,000 entries against 100,000 holdings take seconds at most, whichever span the others.
 
 Only the arguments from C, such as whether a text is UTF-8, are checked at run time. The `panic` lines

@@ -134,16 +134,15 @@ typedef struct {
 
 // Serves a good request as README.md tells a daemon to.
 static Served serve(const phonelist_Terms *given, const char *request, size_t limit) {
-  static phonelist_Heap heap;
-  heap.limit = limit;
+  phonelist_Heap heap = {.limit = limit};
   phonelist_TransferOrRefusal answer;
   Served served = {.status = phonelist_try_read_request(&heap, &plan, given, bytes(request), &answer)};
   if (served.status == phonelist_RETURNED) {
     CHECK(answer.kind == phonelist_TransferOrRefusal_ok);
     served.range = answer.ok.ranges.data[0];
-    phonelist_try_drop_Transfer(&heap, &answer.ok);
   }
 
+  phonelist_free_heap(&heap);
   return served;
 }
 

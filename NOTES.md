@@ -1,14 +1,11 @@
 # Notes
 
 ## Open questions
-1. May a slash follow an extension? The ticket on slash lists allows one after any entry. But
-   `555 0100 x12/13` is also how extensions 12 and 13 are written, and reading it as a list would
-   transfer 555 0113, against rule 4. So it's still refused as unreadable. The customer can write
-   `555 0100 x12, 555 0113`.
+None.
 
 ## Rules that must always hold
 1. The prefix blocks cover every number that I asked for, and not one number more.
-2. No shorter list of prefixes would cover exactly those numbers.
+2. No shorter list of blocks would cover exactly those numbers.
 3. A shorthand range that ends below its start is refused. It never rolls over.
 4. My extension never becomes part of a number.
 5. Every number that is transferred is in the plan, with the right length and an allowed service,
@@ -21,15 +18,17 @@
 10. When my holdings are given, no number that I don't hold is ever transferred.
 11. Every number that I hold is in either the transferred blocks or the blocks left behind, never
     both, and those blocks cover nothing else.
-12. No shorter list of prefixes would cover exactly what's left behind.
+12. No shorter list of blocks would cover exactly what's left behind.
 13. An ending after a slash adds just the one number that it names, and none of those in between.
-14. A request with no slash gets the answer that it got before there were slash lists.
+14. The rules on endings never affect a request with no slash.
 15. An ending never changes more than the last four digits of the number before its slash.
 16. My request gets the same answer, with the same lines and columns, whether its lines all end in
     line feeds, in carriage returns or in both.
 17. My entries are never blamed when the registry's area code begins no number of the plan.
 
 ## Other rules
+- A block has a length, so "the fewest prefixes" means the fewest blocks. Numbers of different lengths
+  never share one, even where a bare prefix would match just them.
 - A dash always marks a range, so `020-555-0100` is refused. Otherwise `020 555 01-49`, a range with
   two digits missing, would pass as somebody's number.
 - An overlap is reported, and doesn't refuse the request.

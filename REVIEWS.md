@@ -1,5 +1,8 @@
 # Reviews
 
+The owner has answered questions 1 to 11 below. Those numbered 1, 4, 5, 9 and 11 were faults, and have
+been mended. The others are settled as built.
+
 ## 2027-01-08, at 796aef8, after slash lists
 No bug found.
 

@@ -132,7 +132,7 @@ The library sets no limit on a request's size. A million ranges that need 8 mill
 took about 3 seconds and 420 MB. With holdings too, time and memory go by the count of blocks.
 100,000 entries against 100,000 holdings took about a second and 310 MB for 8 million blocks, and in a
 plan of 15 digits, 6 seconds and 1.1 GB for 30 million. A list of a million endings took half a second
-and 175 MB.
+and 160 MB.
 
 ### Carrying on after a stopped call
 A call is stopped if it runs out of memory, or has a bad argument, such as an area code that isn't

@@ -79,7 +79,11 @@ written in full. A bad list is reported once, at its start, with the reason of i
 
 A slash can't follow an extension, since the 13 of `555 0100 x12/13` may be a second extension.
 
-A dash always marks a range, so `020-555-0100` is refused. NOTES.md says why, and has the finer rules.
+A dash always marks a range, so `020-555-0100` is refused. Otherwise `020 555 01-49`, a range with two
+digits missing, would pass as somebody's number.
+
+A number with an extension is transferred whole, and the extension is handed back beside it. NOTES.md
+has the finer rules.
 
 ### Limits
 A request is read as it's written, so some slips are accepted. **Holdings catch a slip only when it
@@ -94,7 +98,7 @@ reaches a number that isn't held.**
   `071 234 5678/6789` is two mobile numbers, even if 6789 was meant as a local one. With a digit
   dropped, `555 0100/1200` becomes `555 0100/120`, which names 555 0120.
 - A comma always ends an entry. In area 345, `0345 1200,1234` is two numbers, even if 1234 was meant
-  as an extension.
+  as an extension. `555 0100,12` and `555 0100;ext=12` are refused, since no number follows the mark.
 - Where digits can be read as two numbers of the plan, one reading wins with no warning. Digits that
   begin with the trunk prefix are never local, and after a country code that prefix is dropped only if
   the digits don't begin a series as they stand.

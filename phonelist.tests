@@ -821,3 +821,57 @@ test "a list gives what its numbers would if they were written in full" (
     expect read_against(given, list).text == read_against(given, in_full).text
   }
 }
+
+test "a range that's cut short can grow" {
+  transfer = read("020 555 0100 to 555")
+  expect transfer.ranges == [range(999_20_555_0100, 999_20_555_0555)]
+  expect transfer.text.starts_with("456 geographic numbers:\n")
+  expect transfer.blocks.size == 15
+}
+
+test "any digits of the right count are a local number" {
+  expect read("8.01.2027\n345 1234").ranges
+    == [range(999_20_345_1234, 999_20_345_1234), range(999_20_801_2027, 999_20_801_2027)]
+}
+
+test "a pattern with no spaces lets a slip reach other areas" {
+  slip = "020 555 0100-55500149"
+  grouped = Plan.new(dialing("999", "0", "00"), [series("2x xxx xxxx")])
+  expect read_request(grouped, sample_terms(), slip) fails refusal
+    and refusal.explain()
+      == "line 1, column 1: expected 9 digits from the area code on, and found 10\n"
+
+  ungrouped = Plan.new(dialing("999", "0", "00"), [series("2xxxxxxxx")])
+  transfer = read_request(ungrouped, sample_terms(), slip)
+  expect transfer.ranges == [range(999_20_555_0100, 999_25_550_0149)]
+  expect transfer.text.starts_with("49,950,050 geographic numbers:\n")
+}
+
+test "numbers of different lengths never share a block" {
+  shorter = List.filled_by(9, digit => series("34{digit} xxxx"))
+  plan = Plan.new(dialing("999", "0", "00"), shorter + [series("349 xxxxx")])
+  terms = Terms { ..sample_terms(), area_code: "" }
+  transfer = read_request(plan, terms, "0340 0000 to 0348 9999, 0349 00000-99999")
+  expect transfer.text.starts_with("190,000 geographic numbers:\n")
+  expect transfer.blocks == block_run(999_340, 999_348, 4) + [block(999_349, 5)]
+}
+
+test "a shorter number comes first" {
+  expect read("020 555 0100, 0345 1200").text == """
+    2 geographic numbers:
+      +999 345 1200
+      +999 20 555 0100
+    2 prefix blocks:
+      +999 345 1200
+      +999 20 555 0100
+
+    """
+}
+
+test "a range may have an extension only if it ends at its start" {
+  transfer = read("555 0100-00 x12")
+  expect transfer.ranges == [only_555(100)]
+  expect transfer.entries.map(entry => entry.extension) == ["12"]
+  expect explanation("0900 123 400-49 x1") == "line 1, column 1: a range can't have an extension\n"
+  expect explanation("555 0195-05 x1") == "line 1, column 1: the range ends below its start\n"
+}

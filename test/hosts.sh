@@ -81,6 +81,29 @@ for area_code in 020 29 2o 34512345; do
   done
 done
 
+# Takes a request, an exit code, the standard output and the standard error, and then any arguments.
+expect_streams() {
+  request=$1 wanted="$2|$3|$4"
+  shift 4
+  status=0
+  output=$(printf "$request" | "$work/check_transfer" "$@" 2> "$work/errors") || status=$?
+  found="$status|$output|$(cat "$work/errors")"
+  if [ "$found" != "$wanted" ]; then
+    printf 'For %s, its exit code, output and errors were:\n%s\n' "$request" "$found"
+    exit 1
+  fi
+}
+
+expect_streams '020 555 0100' 0 \
+'1 geographic number:
+  +999 20 555 0100
+1 prefix block:
+  +999 20 555 0100' ''
+
+expect_streams '555 0100' 1 '' 'line 1, column 1: the number needs its area code'
+expect_streams '555 0100' 2 '' 'usage: check_transfer [AREA_CODE [HOLDINGS_FILE]] < request.txt' \
+  20 holdings.txt extra
+
 # Takes what a file of holdings has in it, and then the same as `expect`.
 expect_against() {
   printf -- "$1" > "$work/holdings"
@@ -136,6 +159,8 @@ for holding in '999205550300 999205550299' '999219999990 999220000000' '0 5' \
 done
 
 expect_against '0 5\n' 2o '555 0100' 2 "$bad_area_code"
+expect_against '999205550100\n' 2o '555 0100' 2 \
+  "line 1 of the holdings isn't two numbers, as in 999205550100 999205550199"
 
 # The last of these would be 999205550199 if it wrapped around at 64 bits.
 for line in '' '999205550100' '999205550100\n999205550199' '999205550100 999205550199 7' \

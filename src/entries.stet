@@ -123,7 +123,7 @@ pub fn read_entry(plan: Plan, terms: Terms, entry: [u8]) -> Listing fails Reason
   prove numbers == meaning.numbers_part(entry)
   var extension = ""
   if numbers.size < entry.size {
-    extension = syntax.read_extension(entry[numbers.size..]) else fail :unreadable
+    extension = syntax.read_extension_digits(entry[numbers.size..]) else fail :unreadable
   }
 
   (range, service) = read_range(plan, terms, numbers)
@@ -148,12 +148,12 @@ fn read_range(plan: Plan, terms: Terms, text: [u8]) -> (Range, Service) fails Re
     fails
   }
 
-  claim if succeeds and meaning.shorthand_in(plan, terms, text) is some(ending) {
-    result.0.last % pow10(ending.size) == value_of_digits(ending, 10)
-      and value_of_digits(ending, 10) >= result.0.first % pow10(ending.size)
+  claim if succeeds and meaning.shorthand_in(plan, terms, text) is some(shorthand) {
+    result.0.last % pow10(shorthand.size) == value_of_digits(shorthand, 10)
+      and value_of_digits(shorthand, 10) >= result.0.first % pow10(shorthand.size)
       and every number: Int {
         if result.0.has(number) {
-          number / pow10(ending.size) == result.0.first / pow10(ending.size)
+          number / pow10(shorthand.size) == result.0.first / pow10(shorthand.size)
         }
       }
   }
@@ -176,9 +176,9 @@ fn read_range(plan: Plan, terms: Terms, text: [u8]) -> (Range, Service) fails Re
     if not lines_up(end, span.start, series) { fail :misgrouped_end }
     proof writing_over_last_digits(start?.digits else [], end.digits)
     count = FreeDigits.of(end.digits.size) else panic("a pattern has at most 14 digits")
-    ending = end.digits.parse_digits(10) else panic("an end has only digits")
-    if ending >= block_size(count) { panic("an end is below 10 to the power of its size") }
-    return (expand_shorthand(first, ending, count), series.service)
+    shorthand = end.digits.parse_digits(10) else panic("an end has only digits")
+    if shorthand >= block_size(count) { panic("an end is below 10 to the power of its size") }
+    return (expand_shorthand(first, shorthand, count), series.service)
   }
 
   prove meaning.shorthand_in(plan, terms, text) is none
@@ -189,7 +189,7 @@ fn read_range(plan: Plan, terms: Terms, text: [u8]) -> (Range, Service) fails Re
 }
 
 fn is_shorthand(end: Written, series: plans.Series) -> Bool {
-  not end.has_plus and end.digits.size <= series.subscriber_digits()
+  not end.has_plus and end.digits.size <= series.max_shorthand_digits()
 }
 
 // A local end gets the customer's area code. After a start in another area, the range would then
@@ -205,13 +205,13 @@ fn lines_up(end: Written, start: Written, series: plans.Series) -> Bool {
   groups.size < 2 or start.group_sizes().ends_with(groups) or series.group_sizes().ends_with(groups)
 }
 
-// Returns the range that ends where the last `count` digits of `first` are replaced by `ending`.
-fn expand_shorthand(first: Number, ending: Int, count: FreeDigits) -> Range fails Reason {
-  require 0 <= ending < block_size(count)
+// Returns the range whose end is `first` with its last `count` digits replaced by `shorthand`.
+fn expand_shorthand(first: Number, shorthand: Int, count: FreeDigits) -> Range fails Reason {
+  require 0 <= shorthand < block_size(count)
 
   spec unit = block_size(count)
-  claim if ending < first % unit { fails :ends_below_start } else { succeeds }
-  claim if succeeds { result.first == first and result.last % unit == ending }
+  claim if shorthand < first % unit { fails :ends_below_start } else { succeeds }
+  claim if succeeds { result.first == first and result.last % unit == shorthand }
 
   // It never rolls over, so the digits that weren't written again are the same throughout.
   claim if succeeds {
@@ -221,8 +221,8 @@ fn expand_shorthand(first: Number, ending: Int, count: FreeDigits) -> Range fail
   }
 
   replaced = first % block_size(count)
-  if ending < replaced { fail :ends_below_start }
-  Range { first, last: first - replaced + ending }
+  if shorthand < replaced { fail :ends_below_start }
+  Range { first, last: first - replaced + shorthand }
 }
 
 fn read_number(plan: Plan, terms: Terms, written: Written) -> (Number, plans.Series) fails Reason {

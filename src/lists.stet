@@ -166,10 +166,10 @@ fn read_ending(plan: Plan, terms: Terms, previous: Number, text: [u8]) -> Listin
   claim never panics
 
   proof plans.number_has_its_series(plan, previous)
-  ending = syntax.read_ending(text) else fail :unreadable
+  ending = syntax.read_ending_digits(text) else fail :unreadable
   before = "{previous}"
   allocation = plan.allocation_of(before) else panic("the number before a slash is in the plan")
-  if ending.size > min(max_ending_digits, allocation.series.subscriber_digits()) {
+  if ending.size > min(max_ending_digits, allocation.series.max_shorthand_digits()) {
     fail :unreadable
   }
 

@@ -44,9 +44,9 @@ pub spec fn asks_for(
 // If the entry has a shorthand end, the range ends in it, and the digits that weren't written again
 // are the same throughout.
 pub spec fn never_rolls_over(plan: Plan, terms: Terms, entry: [u8], range: Range) -> Bool {
-  ending = shorthand_in(plan, terms, numbers_part(entry)) else return true
-  unit = pow10(ending.size)
-  range.last % unit == value_of_digits(ending, 10) and every number: Int {
+  shorthand = shorthand_in(plan, terms, numbers_part(entry)) else return true
+  unit = pow10(shorthand.size)
+  range.last % unit == value_of_digits(shorthand, 10) and every number: Int {
     if range.has(number) { number / unit == range.first / unit }
   }
 }
@@ -65,8 +65,8 @@ spec fn differ_only_in_last(count: Int, a: [u8], b: [u8]) -> Bool {
 // The entry has a shorthand end that's below the digits that it would replace.
 pub spec fn has_falling_shorthand(plan: Plan, terms: Terms, entry: [u8]) -> Bool {
   start_in(plan, terms, numbers_part(entry)) is some(start)
-    and shorthand_in(plan, terms, numbers_part(entry)) is some(ending)
-    and value_of_digits(ending, 10) < value_of_digits(start.digits, 10) % pow10(ending.size)
+    and shorthand_in(plan, terms, numbers_part(entry)) is some(shorthand)
+    and value_of_digits(shorthand, 10) < value_of_digits(start.digits, 10) % pow10(shorthand.size)
 }
 
 // The ends of a range as they were written, in either order, and the service of the first.
@@ -98,8 +98,8 @@ pub spec fn start_in(plan: Plan, terms: Terms, text: [u8]) -> Dialed? {
 spec fn last_digits(plan: Plan, terms: Terms, text: [u8], start: Dialed) -> [u8]? {
   end = sides_of(text).1 else return start.digits
   if has_misgrouped_end(plan, terms, text) { return none }
-  ending = shorthand_in(plan, terms, text) else return whole_end(plan, terms, start, end)
-  start.digits[..max(start.digits.size - ending.size, 0)] + ending
+  shorthand = shorthand_in(plan, terms, text) else return whole_end(plan, terms, start, end)
+  start.digits[..max(start.digits.size - shorthand.size, 0)] + shorthand
 }
 
 // An end may be a local number only if its start is in the customer's area too.
@@ -153,7 +153,7 @@ pub spec fn number_in(plan: Plan, terms: Terms, side: [u8]) -> Dialed? {
 
 pub spec fn in_plan(plan: Plan, digits: [u8]) -> Dialed? {
   series = try plan.series_of(digits)
-  if digits.size != plan.dialing.country_code.size + series.places().size { return none }
+  if digits.size != plan.dialing.country_code.size + series.symbols().size { return none }
   Dialed { digits, series }
 }
 

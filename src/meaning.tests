@@ -82,9 +82,9 @@ test "a shorthand end of any size never rolls over" (
   (start, end) = (setting.subscriber(a), setting.subscriber(b))
   dash = each("-", " TO ", "\u{2013}", " \u{2014} ")
   for kept in 0..start.size {
-    ending = end.last_bytes(start.size - kept)
-    entry = setting.write(form, start) + dash + ending
-    last = start.first_bytes(kept) + ending
+    shorthand = end.last_bytes(start.size - kept)
+    entry = setting.write(form, start) + dash + shorthand
+    last = start.first_bytes(kept) + shorthand
     if last < start {
       expect setting.read(entry) fails Reason.ends_below_start
     } else {

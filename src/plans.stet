@@ -42,8 +42,8 @@ pub data Series {
   service: Service,
 }
 
-// The pattern without its spaces, which has a byte for each digit of a national number.
-pub spec fn Series.places(self) -> [u8] { without_spaces(@pattern) }
+// The pattern without its spaces, so it has a digit or an x for each digit of a national number.
+pub spec fn Series.symbols(self) -> [u8] { without_spaces(@pattern) }
 
 spec fn without_spaces(text: [u8]) -> [u8] { text.filter(byte => byte != ' ') }
 
@@ -54,32 +54,32 @@ spec fn sizes_between_spaces(text: [u8]) -> [Int] {
 }
 
 // The digits that all of its national numbers begin with.
-pub spec fn Series.leading(self) -> [u8] { @places()[..@places().find_or_end('x')] }
+pub spec fn Series.leading(self) -> [u8] { @symbols()[..@symbols().find_or_end('x')] }
 
 // Spaces aside, the pattern is some digits and then some x's.
 pub spec fn Series.is_well_formed(self) -> Bool {
-  places = @places()
+  symbols = @symbols()
   leading = @leading().size
-  places.size > 0 and every at, byte in places {
+  symbols.size > 0 and every at, byte in symbols {
     if at < leading { byte.is_digit() } else { byte == 'x' }
   }
 }
 
-// There's a digit for each place, and it's the same one wherever the place isn't an x.
-pub spec fn fits(digits: [u8], places: [u8]) -> Bool {
-  digits.size == places.size and every at, digit in digits {
-    digit.is_digit() and (places[at] == 'x' or places[at] == digit)
+// There's a digit for each symbol, and it's the same one wherever the symbol isn't an x.
+pub spec fn fits(digits: [u8], symbols: [u8]) -> Bool {
+  digits.size == symbols.size and every at, digit in digits {
+    digit.is_digit() and (symbols[at] == 'x' or symbols[at] == digit)
   }
 }
 
 // Written out, the number is the country code and then digits that fit the pattern.
 pub spec fn Series.has(self, country_code: [u8], number: Int) -> Bool {
-  number >= 0 and fits(decimal(number), country_code + @places())
+  number >= 0 and fits(decimal(number), country_code + @symbols())
 }
 
 // The most digits that a shorthand end may replace.
 pub spec fn Series.longest_shorthand(self) -> Int {
-  if @groups().size >= 2 { @groups()[1..].sum() } else { @places().count_of('x') }
+  if @groups().size >= 2 { @groups()[1..].sum() } else { @symbols().count_of('x') }
 }
 
 spec fn is_good_dialing(dialing: Dialing) -> Bool {
@@ -92,7 +92,7 @@ spec fn is_good_series(dialing: Dialing, series: Series) -> Bool {
   exit = dialing.international_prefix.bytes
   dialed = dialing.trunk_prefix.bytes + series.leading()
   series.is_well_formed()
-    and dialing.country_code.size + series.places().size <= 15
+    and dialing.country_code.size + series.symbols().size <= 15
     and (exit.size == 0 or not (exit.is_prefix_of(dialed) or dialed.is_prefix_of(exit)))
 }
 
@@ -136,7 +136,7 @@ pub data Allocation { series: Series, prefix: Text, national_length: Size, range
 // Its fields say just what its pattern does.
 pub spec fn Allocation.follows_pattern(self, country_code: [u8]) -> Bool {
   @prefix == country_code + @series.leading()
-    and @national_length == @series.places().size
+    and @national_length == @series.symbols().size
     and every number: Int { @range.has(number) == @series.has(country_code, number) }
 }
 
@@ -279,24 +279,24 @@ fn allocate(dialing: Dialing, series: Series, index: Size) -> Allocation fails B
     result.series == series and result.follows_pattern(dialing.country_code)
   }
 
-  places = series.pattern.replace(" ", "")
+  symbols = series.pattern.replace(" ", "")
   proof removing_is_filtering(series.pattern, " ")
-  proof counts_one_byte(places, "x")
-  proof xs_come_last(places)
-  prove places == series.places()
-  leading = places[..places.find_or_end('x')]
-  if places.is_empty()
+  proof counts_one_byte(symbols, "x")
+  proof xs_come_last(symbols)
+  prove symbols == series.symbols()
+  leading = symbols[..symbols.find_or_end('x')]
+  if symbols.is_empty()
       or not is_digits(leading)
-      or places.count("x") != places.size - leading.size {
+      or symbols.count("x") != symbols.size - leading.size {
     fail :bad_pattern(index)
   }
 
-  if dialing.country_code.size + places.size > max_digits { fail :too_long(index) }
+  if dialing.country_code.size + symbols.size > max_digits { fail :too_long(index) }
   if may_look_international(dialing, leading) { fail :looks_international(index) }
 
   prefix = dialing.country_code + leading
-  range = range_under(prefix, places.size - leading.size)
-  Allocation { series, prefix, national_length: places.size, range }
+  range = range_under(prefix, symbols.size - leading.size)
+  Allocation { series, prefix, national_length: symbols.size, range }
 }
 
 // Returns the numbers that are `prefix` and then `free` more digits.
@@ -315,8 +315,9 @@ fn range_under(prefix: Str, free: Size) -> Range {
   Range { first, last }
 }
 
-// How many digits follow the area code, or if the pattern shows none, how many are free.
-pub fn Series.subscriber_digits(self) -> Int {
+// The most digits that a shorthand end may have, which also limits an ending. They're those after
+// the area code, or if the pattern shows none, those that are free.
+pub fn Series.max_shorthand_digits(self) -> Int {
   claim if @is_well_formed() { result == @longest_shorthand() } by {
     trimming_keeps_groups(@pattern)
     groups_after_first(@pattern.trim())
@@ -465,7 +466,7 @@ export fn Plan.format_block(self, block: Block) -> Text {
   if rest.size != allocation.national_length { return "+{shown}" }
 
   var text = "+{@dialing.country_code}"
-  proof words_hold_all_places(allocation.series)
+  proof words_hold_all_symbols(allocation.series)
   for group in allocation.series.pattern.words() {
     invariant without_spaces(text) + rest == "+" + shown
     invariant rest.size == total_size(_rest.remaining())

@@ -65,9 +65,9 @@ test "a pattern's groups are what its spaces set apart" {
   expect series("3xxxxx").group_sizes() == [6]
 }
 
-fn subscriber_digits_of(pattern: Str) -> Int { series(pattern).subscriber_digits() }
+fn max_shorthand_digits_of(pattern: Str) -> Int { series(pattern).max_shorthand_digits() }
 
-test subscriber_digits_of {
+test max_shorthand_digits_of {
   "20 xxx xxxx"    => 7
   "7x xxx xxxx"    => 7
   " 20  5xx xxxx " => 7

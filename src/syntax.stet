@@ -114,7 +114,7 @@ pub fn before_extension(entry: [u8]) -> [u8] {
 }
 
 // Reads the digits of an extension such as "ext. 12".
-pub fn read_extension(text: [u8]) -> Text? {
+pub fn read_extension_digits(text: [u8]) -> Text? {
   claim (result is not none) == is_extension(text)
   claim if result is some(digits) { digits.size > 0 and digits == digits_in(text) }
 
@@ -141,7 +141,7 @@ pub fn read_extension(text: [u8]) -> Text? {
 }
 
 // Reads what follows a slash, which is one run of digits.
-pub fn read_ending(text: [u8]) -> Text? {
+pub fn read_ending_digits(text: [u8]) -> Text? {
   claim (result is not none) == is_ending(text)
   claim if result is some(digits) { digits.size > 0 and digits == digits_in(text) }
 

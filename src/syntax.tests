@@ -43,7 +43,7 @@ test groups_in {
   "555(0100 - . 4()9"                => ([3, 4], [1, 1])
 }
 
-test read_extension {
+test read_extension_digits {
   "x12"          => "12"
   "X 012"        => "012"
   "ext. 12"      => "12"
@@ -56,7 +56,7 @@ test read_extension {
   "x12 555 0100" => none
 }
 
-test read_ending {
+test read_ending_digits {
   "05"           => "05"
   " \t205\u{a0}" => "205"
   ""             => none

@@ -100,10 +100,10 @@ proof fn removing_is_filtering(text: [u8], part: [u8]) {
   }
 }
 
-proof fn xs_come_last(places: [u8]) {
-  spec leading = places.find_or_end('x')
-  claim (places.count_of('x') == places.size - leading)
-    == every at in leading..places.size { places[at] == 'x' }
+proof fn xs_come_last(symbols: [u8]) {
+  spec leading = symbols.find_or_end('x')
+  claim (symbols.count_of('x') == symbols.size - leading)
+    == every at in leading..symbols.size { symbols[at] == 'x' }
 }
 
 // The numbers from all zeros to all nines are just those that fit the pattern.
@@ -150,7 +150,8 @@ proof fn only_one_series_begins(plan: Plan, digits: [u8]) {
 }
 
 pub proof fn fitting_digits_begin_in_series(plan: Plan, series: Series, digits: [u8]) {
-  require plan.series().has(series), fits(digits, plan.dialing.country_code.bytes + series.places())
+  require plan.series().has(series),
+    fits(digits, plan.dialing.country_code.bytes + series.symbols())
   claim plan.series_of(digits) == series
 
   only_one_series_begins(plan, digits)
@@ -162,8 +163,8 @@ pub proof fn number_has_its_series(plan: Plan, number: Int) {
   spec code = plan.dialing.country_code.bytes
   claim number >= 0 and are_digits(decimal(number)) and decimal(number).starts_with(code)
   claim plan.series_of(decimal(number)) is some(series)
-    and decimal(number).size == code.size + series.places().size
-    and series.longest_shorthand() <= series.places().size
+    and decimal(number).size == code.size + series.symbols().size
+    and series.longest_shorthand() <= series.symbols().size
 
   if plan.series().first_where(series => series.has(code, number)) is some(series) {
     fitting_digits_begin_in_series(plan, series, decimal(number))
@@ -175,13 +176,13 @@ pub proof fn series_offers_its_number(plan: Plan, number: Int) {
   require number >= 0
 
   claim if plan.series_of(decimal(number)) is some(series)
-      and decimal(number).size == plan.dialing.country_code.size + series.places().size {
+      and decimal(number).size == plan.dialing.country_code.size + series.symbols().size {
     plan.offers(series.service, number)
   }
 }
 
 pub proof fn shorthand_fits_in_pattern(series: Series) {
-  claim series.longest_shorthand() <= series.places().size
+  claim series.longest_shorthand() <= series.symbols().size
 
   groups_hold_all_but_spaces(series.pattern)
 }
@@ -201,9 +202,9 @@ proof fn total_size_is_sum(words: [[u8]]) {
   claim total_size(words) == words.map(word => word.size).sum()
 }
 
-proof fn words_hold_all_places(series: Series) {
+proof fn words_hold_all_symbols(series: Series) {
   require series.is_well_formed()
-  claim total_size(series.pattern.bytes.word_list()) == series.places().size
+  claim total_size(series.pattern.bytes.word_list()) == series.symbols().size
 
   only_plain_spaces(series)
   words_are_groups(series.pattern)

@@ -12,17 +12,20 @@ proof fn value_of_joined(front: [u8], back: [u8]) {
   if back.size > 0 { value_of_joined(front, back[..back.size - 1]) }
 }
 
-proof fn writing_over_last_digits(start: [u8], ending: [u8]) {
-  require are_digits(start), are_digits(ending), ending.size <= start.size, ending.size <= 14
+proof fn writing_over_last_digits(start: [u8], shorthand: [u8]) {
+  require are_digits(start),
+    are_digits(shorthand),
+    shorthand.size <= start.size,
+    shorthand.size <= 14
 
   spec first = value_of_digits(start, 10)
-  spec unit = block_size(ending.size)
-  claim unit == pow10(ending.size) and value_of_digits(ending, 10) < unit
-  claim value_of_digits(start[..start.size - ending.size] + ending, 10)
-    == first - first % unit + value_of_digits(ending, 10)
+  spec unit = block_size(shorthand.size)
+  claim unit == pow10(shorthand.size) and value_of_digits(shorthand, 10) < unit
+  claim value_of_digits(start[..start.size - shorthand.size] + shorthand, 10)
+    == first - first % unit + value_of_digits(shorthand, 10)
 
-  front = start[..start.size - ending.size]
+  front = start[..start.size - shorthand.size]
   back = start[front.size..]
   value_of_joined(front, back)
-  value_of_joined(front, ending)
+  value_of_joined(front, shorthand)
 }

@@ -48,12 +48,12 @@ These are the ones that neither SPEC.md nor README.md gives.
   the list's first number.
 - An ending's number may be in another series than the one before it, or of another allowed service.
   No trunk prefix is ever dropped from it.
-- A list of several parts has no extension. A slash after one, or one after an ending, is unreadable.
+- A slash list has no extension. A slash after one, or one after an ending, is unreadable.
 
 ### Which reason comes first
 - An unreadable entry, or one whose start is a bad number, is refused for that. An end that isn't
   grouped like its start (`misgrouped_end`) comes before every other reason.
-- A slash list's parts are checked one at a time from the left, each in full, holdings included. So
+- A slash list's entries are checked one at a time from the left, each in full, holdings included. So
   `0900 123 456/` is refused for its service.
 - An ending that names a lower number is refused for that (`ending_below_previous`), before the number
   is checked against the plan.

@@ -10,7 +10,7 @@ import ./src/holdings { Remainder }
 import ./src/meaning
 import ./src/numbers { NumberSet, Range }
 import ./src/overlaps { Overlap }
-import ./src/places { find_entries }
+import ./src/places { find_items }
 import ./src/plans { Plan }
 import ./src/report
 import ./src/requests { Entry, Refusal }
@@ -40,7 +40,7 @@ export fn read_request(plan: Plan, terms: Terms, text: [u8]) -> Transfer fails R
   claim never panics
   claim terminates
 
-  // There's an entry for each one in the text, and for each ending after a slash.
+  // There's an entry for each item in the text, and for each ending after a slash.
   claim if succeeds {
     requests.check_terms(plan, terms) returns checked
       and requests.read_entries(plan, terms, checked, text) returns read
@@ -52,7 +52,7 @@ export fn read_request(plan: Plan, terms: Terms, text: [u8]) -> Transfer fails R
   }
 
   // Each has the numbers that are written there, and its extension is kept apart from them.
-  spec parts = requests.parts_at(text, find_entries(text))
+  spec parts = requests.parts_at(text, find_items(text))
   claim if succeeds {
     result.entries.size == parts.size
       and every at, entry in result.entries { entry.is_as_written(plan, terms, text, parts[at]) }
@@ -67,7 +67,7 @@ export fn read_request(plan: Plan, terms: Terms, text: [u8]) -> Transfer fails R
     }
   }
 
-  claim every place in find_entries(text) {
+  claim every place in find_items(text) {
     if meaning.has_falling_shorthand(plan, terms, place.bytes_in(text).parts('/')[0]) { fails }
   }
 
@@ -95,22 +95,22 @@ export fn read_request(plan: Plan, terms: Terms, text: [u8]) -> Transfer fails R
   }
 
   // Nothing that follows an extension's mark is read as an ending.
-  claim every place in find_entries(text) {
-    if meaning.extension_part(place.bytes_in(text)).has('/') { fails }
+  claim every place in find_items(text) {
+    if meaning.extension_text(place.bytes_in(text)).has('/') { fails }
   }
 
   // A request is accepted just if all of it is good.
   claim succeeds
     == (requests.has_good_area_code(plan, terms)
       and requests.has_good_holdings(plan, terms)
-      and find_entries(text).size > 0
-      and every place in find_entries(text) {
+      and find_items(text).size > 0
+      and every place in find_items(text) {
         meaning.is_acceptable(plan, terms, place.bytes_in(text))
       })
 
   claim if fails :bad_entries(problems) {
     problems.map(problem => problem.place)
-      == requests.bad_places(plan, terms, text, find_entries(text))
+      == requests.bad_places(plan, terms, text, find_items(text))
   }
 
   claim if fails :bad_entries(problems) {

@@ -1,4 +1,5 @@
-// Works out which of a plan's numbers one entry of a request stands for.
+// Reads one entry of a request, which is the numbers that one part of an item stands for. The first
+// part is a number or a range, and each later one is an ending.
 
 part proofs/shorthand
 
@@ -70,7 +71,7 @@ export fn Reason.explain(self) -> Text {
   }
 }
 
-// What an entry asks for. `extension` is empty if it has none.
+// An entry without its place. `extension` is empty if it has none.
 pub data Listing { range: Range, service: Service, extension: Text }
 
 // Every number of the range is in the plan, under a service that the transfer may include.
@@ -80,57 +81,70 @@ pub spec fn is_transferable(plan: Plan, terms: Terms, service: Service, range: R
   }
 }
 
-// Reads an entry with no slash, or the first part of a slash list.
-pub fn read_entry(plan: Plan, terms: Terms, entry: [u8]) -> Listing fails Reason {
+// Reads one part of an item. `previous` is what the part before its slash asked for, if any.
+pub fn read_entry(plan: Plan, terms: Terms, previous: read Listing?, text: [u8]) -> Listing
+    fails Reason {
+  proved require are_digits(terms.area_code)
+  proved require if previous is some(before) { plan.has(before.range.last) }
+
+  before = previous else return read_first_part(plan, terms, text)
+
+  // The 13 of 555 0100 x12/13 may be a second extension, so it can't become part of a number.
+  if not before.extension.is_empty() { fail :unreadable }
+  read_ending(plan, terms, before.range.last, text)
+}
+
+// Reads a number or a range, and any extension.
+pub fn read_first_part(plan: Plan, terms: Terms, part: [u8]) -> Listing fails Reason {
   proved require are_digits(terms.area_code)
 
-  // A good entry is accepted, with just the numbers and the extension that are written in it.
-  claim succeeds == meaning.is_good_entry(plan, terms, entry)
+  // A good part is accepted, with just the numbers and the extension that are written in it.
+  claim succeeds == meaning.is_good_first_part(plan, terms, part)
   claim if succeeds {
-    meaning.asks_for(plan, terms, entry, result.range, result.service)
+    meaning.asks_for(plan, terms, part, result.range, result.service)
   }
 
   claim if succeeds {
-    result.extension == syntax.digits_in(meaning.extension_part(entry))
-      and result.extension.is_empty() == (meaning.extension_part(entry).size == 0)
+    result.extension == syntax.digits_in(meaning.extension_text(part))
+      and result.extension.is_empty() == (meaning.extension_text(part).size == 0)
   }
 
   claim if succeeds { is_transferable(plan, terms, result.service, result.range) }
 
   // A shorthand range never rolls over, and is refused if it would have to.
-  claim if succeeds { meaning.never_rolls_over(plan, terms, entry, result.range) }
-  claim if meaning.has_falling_shorthand(plan, terms, entry) { fails }
+  claim if succeeds { meaning.never_rolls_over(plan, terms, part, result.range) }
+  claim if meaning.has_falling_shorthand(plan, terms, part) { fails }
 
   // No end, shorthand or not, changes a digit that it doesn't write.
-  claim if succeeds { meaning.keeps_unwritten_digits(entry, result.range) }
+  claim if succeeds { meaning.keeps_unwritten_digits(part, result.range) }
 
   // The numbers are those of the text in front of the extension, whatever the extension is.
   claim if succeeds {
-    read_range(plan, terms, syntax.before_extension(entry)) returns (range, _)
+    read_range(plan, terms, syntax.before_extension(part)) returns (range, _)
       and range == result.range
   }
 
   // Digits that were written apart are never run together, unless they line up.
   claim if succeeds {
-    not has_misgrouped_end(plan, terms, syntax.before_extension(entry))
+    not has_misgrouped_end(plan, terms, syntax.before_extension(part))
   }
 
-  // Holdings are checked afterward, once an entry is otherwise good.
+  // Holdings are checked afterward, once an part is otherwise good.
   claim never fails :not_held(_)
   claim never fails :ending_below_previous
 
-  numbers = syntax.before_extension(entry)
-  prove numbers == meaning.numbers_part(entry)
+  numbers = syntax.before_extension(part)
+  prove numbers == meaning.numbers_text(part)
   var extension = ""
-  if numbers.size < entry.size {
-    extension = syntax.read_extension_digits(entry[numbers.size..]) else fail :unreadable
+  if numbers.size < part.size {
+    extension = syntax.read_extension_digits(part[numbers.size..]) else fail :unreadable
   }
 
   (range, service) = read_range(plan, terms, numbers)
   if not extension.is_empty() and range.size() > 1 { fail :extension_on_range }
   if not terms.services.has(service) { fail :service_not_allowed(service) }
   if plan.first_outside(service, range) is some(number) { fail :leaves_service(number) }
-  proof meaning.good_entry_keeps_unwritten_digits(plan, terms, entry, range, service)
+  proof meaning.good_range_keeps_unwritten_digits(plan, terms, part, range, service)
   Listing { range, service, extension }
 }
 
@@ -225,6 +239,44 @@ fn expand_shorthand(first: Number, shorthand: Int, count: FreeDigits) -> Range f
   Range { first, last: first - replaced + shorthand }
 }
 
+// More digits after a slash may be a local number, or one with a digit dropped. As an ending,
+// either could name a stranger's number.
+const max_ending_digits = 4
+
+// Returns the one number that `text` names, where `previous` is the number before its slash.
+fn read_ending(plan: Plan, terms: Terms, previous: Number, text: [u8]) -> Listing fails Reason {
+  proved require plan.has(previous)
+
+  claim if meaning.good_ending(plan, terms, previous, text) is some(ends) {
+    succeeds and ends.are_those_of(result.range, result.service) and result.extension.is_empty()
+  } else {
+    fails
+  }
+
+  claim if succeeds { is_transferable(plan, terms, result.service, result.range) }
+  claim if succeeds { meaning.adds_just_its_number(previous, text, result.range) }
+  claim (fails :ending_below_previous) == meaning.is_falling_ending(plan, previous, text)
+  claim never fails :not_held(_)
+  claim never panics
+
+  proof plans.number_has_its_series(plan, previous)
+  ending = syntax.read_ending_digits(text) else fail :unreadable
+  before = "{previous}"
+  allocation = plan.allocation_of(before) else panic("the number before a slash is in the plan")
+  if ending.size > min(max_ending_digits, allocation.series.max_shorthand_digits()) {
+    fail :unreadable
+  }
+
+  digits = before.first_bytes(before.size - ending.size) + ending
+  if plans.number_of(digits) < previous { fail :ending_below_previous }
+
+  // The ending may lead into another series, with a length and a service of its own.
+  (number, series) = find_number(plan, digits)
+  proof plans.series_offers_its_number(plan, number)
+  if not terms.services.has(series.service) { fail :service_not_allowed(series.service) }
+  Listing { range: Range { first: number, last: number }, service: series.service, extension: "" }
+}
+
 fn read_number(plan: Plan, terms: Terms, written: Written) -> (Number, plans.Series) fails Reason {
   proved require are_digits(terms.area_code)
 
@@ -249,7 +301,7 @@ fn read_number(plan: Plan, terms: Terms, written: Written) -> (Number, plans.Ser
 }
 
 // Looks up a number's international digits in the plan.
-pub fn find_number(plan: Plan, digits: Str) -> (Number, plans.Series) fails Reason {
+fn find_number(plan: Plan, digits: Str) -> (Number, plans.Series) fails Reason {
   proved require are_digits(digits) and digits.starts_with(plan.dialing.country_code)
 
   claim if meaning.in_plan(plan, digits) is some(number) {

@@ -1,3 +1,4 @@
+import ./numbers { range }
 import ./plans { dialing, sample_plan, series }
 
 pub fn sample_terms() -> Terms {
@@ -5,8 +6,8 @@ pub fn sample_terms() -> Terms {
 }
 
 fn ends_of(entry: Str) -> (Int, Int) {
-  range = read_entry(sample_plan(), sample_terms(), entry).range
-  (range.first, range.last)
+  listed = read_first_part(sample_plan(), sample_terms(), entry).range
+  (listed.first, listed.last)
 }
 
 fn refusal_of(entry: Str) -> Reason? {
@@ -94,10 +95,10 @@ test "however a range is grouped, it's accepted just if its end is one group or 
     for end in ends {
       entry = "{start}-{end}"
       if not end.has(' ') or in_full.any(last => last.ends_with(" {end}")) {
-        expect read_entry(plan, sample_terms(), entry).range
+        expect read_first_part(plan, sample_terms(), entry).range
           == Range { first: 999_20_123_4560, last: 999_20_123_4569 }
       } else {
-        expect read_entry(plan, sample_terms(), entry) fails :misgrouped_end
+        expect read_first_part(plan, sample_terms(), entry) fails :misgrouped_end
       }
     }
   }
@@ -117,15 +118,15 @@ test "a misgrouped end comes after an unreadable entry or a bad start" {
   expect refusal_of("+998 20 555 0100-49 12") == :other_country
   expect refusal_of("022 555 0100-49 12") == :not_in_plan
   terms = Terms { ..sample_terms(), area_code: "" }
-  expect read_entry(sample_plan(), terms, "555 0100-49 12") fails :needs_area_code
+  expect read_first_part(sample_plan(), terms, "555 0100-49 12") fails :needs_area_code
 }
 
 test "a misgrouped end comes before every other reason" {
   expect refusal_of(each("020 555 0100-00 49", "020 555 0100-01 49 x12", "0900 123 400-4 49"))
     == :misgrouped_end
   plan = Plan.new(dialing("999", "0", "00"), [series("20 5xx xxxx")])
-  expect read_entry(plan, sample_terms(), "599 9999-600 0000") fails :leaves_service(_)
-  expect read_entry(plan, sample_terms(), "599 9999-6000 000") fails :misgrouped_end
+  expect read_first_part(plan, sample_terms(), "599 9999-600 0000") fails :leaves_service(_)
+  expect read_first_part(plan, sample_terms(), "599 9999-6000 000") fails :misgrouped_end
 }
 
 test "an unreadable entry is refused for that, whatever else is wrong with it" {
@@ -140,7 +141,7 @@ test "a bad start is refused for that, whatever follows it" {
   expect refusal_of("022 555 0150" + rest) == :not_in_plan
   expect refusal_of("020 555 150" + rest) == wrong_length(8, 9)
   terms = Terms { ..sample_terms(), area_code: "" }
-  expect read_entry(sample_plan(), terms, "555 0150" + rest) fails :needs_area_code
+  expect read_first_part(sample_plan(), terms, "555 0150" + rest) fails :needs_area_code
 }
 
 test "a range's whole end is refused as a start would be" {
@@ -151,12 +152,12 @@ test "a range's whole end is refused as a start would be" {
 
 test "terms that allow no services refuse every entry" {
   terms = Terms { ..sample_terms(), services: [] }
-  expect read_entry(sample_plan(), terms, "555 0100") fails :service_not_allowed(:geographic)
+  expect read_first_part(sample_plan(), terms, "555 0100") fails :service_not_allowed(:geographic)
 }
 
 test "an extension is kept beside its number" (extension: u32) {
   word = each("x", " X ", " ext. ", "ext", " Extension ", "#")
-  listing = read_entry(sample_plan(), sample_terms(), "555 0100{word}{extension}")
+  listing = read_first_part(sample_plan(), sample_terms(), "555 0100{word}{extension}")
   expect listing.range == Range { first: 999_20_555_0100, last: 999_20_555_0100 }
   expect listing.extension == "{extension}"
 }
@@ -168,20 +169,88 @@ test "an extension doesn't make up for missing digits" {
 
 test "a local number needs an area code" {
   terms = Terms { ..sample_terms(), area_code: "" }
-  expect read_entry(sample_plan(), terms, "345 0100") fails :needs_area_code
+  expect read_first_part(sample_plan(), terms, "345 0100") fails :needs_area_code
 }
 
 test "without a trunk prefix, a national number may begin with 0" {
   plan = Plan.new(dialing("98", "", "00"), [series("06 xxxx"), series("3xxxxx", :mobile)])
   terms = Terms { ..sample_terms(), area_code: "" }
-  expect read_entry(plan, terms, each("06 1200-99", "+98 06 1200-99", "0098061200 to 061299")).range
-    == Range { first: 98_06_1200, last: 98_06_1299 }
-  expect read_entry(plan, terms, "300000-99999").range
+  entry = each("06 1200-99", "+98 06 1200-99", "0098061200 to 061299")
+  expect read_first_part(plan, terms, entry).range == Range { first: 98_06_1200, last: 98_06_1299 }
+  expect read_first_part(plan, terms, "300000-99999").range
     == Range { first: 98_300000, last: 98_399999 }
 }
 
 test "a series may begin with the trunk prefix" {
   plan = Plan.new(dialing("9", "8", "810"), [series("800 xxxx", :toll_free)])
   entry = each("8 800 1234", "+9 800 1234", "810 9 800 1234", "+9 (8) 800 1234")
-  expect read_entry(plan, sample_terms(), entry).range.first == 9_800_1234
+  expect read_first_part(plan, sample_terms(), entry).range.first == 9_800_1234
+}
+
+fn named_after(previous: Number, ending: Str) -> Range {
+  read_ending(sample_plan(), sample_terms(), previous, ending).range
+}
+
+test "an ending replaces the last digits, and names just that number" {
+  (ending, number) = each(
+    ("5", 999_20_555_0105),
+    ("00", 999_20_555_0100),
+    (" 205 ", 999_20_555_0205),
+    ("0112", 999_20_555_0112),
+    ("9999", 999_20_555_9999),
+  )
+  expect named_after(999_20_555_0100, ending) == range(number, number)
+}
+
+test "an ending never rolls over" {
+  expect named_after(999_20_555_0199, each("0", "00", "198", "0000")) fails :ending_below_previous
+}
+
+test "an ending has four digits at most, whether it would name a higher number or a lower one" {
+  expect named_after(999_20_555_0100, each("50101", "9990000", "0000000")) fails :unreadable
+}
+
+test "an ending is no longer than a shorthand end, even if it would name a good number" {
+  expect named_after(
+    999_20_555_0100,
+    each("05550101", "0205550101", "9".repeat(30)),
+  ) fails :unreadable
+  expect named_after(999_345_0100, "50101") fails :unreadable
+}
+
+// An ending of three digits can lead from any of these series into another.
+pub fn patchwork_plan() -> Plan {
+  Plan.new(dialing("9", "0", "00"), [
+    series("20 2xx"),
+    series("20 3xx", :mobile),
+    series("20 4xx", :premium_rate),
+    series("20 5xxx"),
+    series("207 xx"),
+    series("20 8xx"),
+  ]) catch _ {
+    panic("the plan is valid")
+  }
+}
+
+fn in_patchwork(previous: Number, ending: Str) -> Listing {
+  read_ending(patchwork_plan(), sample_terms(), previous, ending)
+}
+
+test "an ending's number is checked in its own series" {
+  expect in_patchwork(9_20_200, "300")
+    == Listing { range: range(9_20_300, 9_20_300), service: :mobile, extension: "" }
+  expect in_patchwork(9_20_200, "800").range == range(9_20_800, 9_20_800)
+  expect in_patchwork(9_20_200, "400") fails :service_not_allowed(:premium_rate)
+  expect in_patchwork(9_20_200, "500") fails :wrong_length(WrongLength { found: 5, expected: 6 })
+  expect in_patchwork(9_20_200, "600") fails :not_in_plan
+}
+
+test "a lower number is refused for that, whatever else is wrong with it" {
+  expect in_patchwork(9_20_800, each("400", "500", "600")) fails :ending_below_previous
+}
+
+test "no trunk prefix is dropped from an ending's number" {
+  // Written in full, +9 06 12 would be read as +9 12.
+  plan = Plan.new(dialing("9", "06", "00"), [series("0 5xx"), series("1x")])
+  expect read_ending(plan, sample_terms(), 9_0500, "612") fails :not_in_plan
 }

@@ -1,5 +1,5 @@
-// What an entry means, in terms of its text and the plan's patterns. This is for claims alone. It
-// calls none of the code that reads an entry, so that a slip there can't change it too.
+// What an item means, in terms of its text and the plan's patterns. This is for claims alone. It
+// calls none of the code that reads an item, so that a slip there can't change it too.
 
 part proofs/slashes, proofs/unwritten
 
@@ -9,19 +9,19 @@ import ./numbers { Number, Range }
 import ./plans { Plan, Series, Service }
 import ./syntax { digits_in, groups_in, is_readable, sides_of }
 
-// An entry's text in front of its extension, and the extension, which may be empty.
-pub spec fn numbers_part(entry: [u8]) -> [u8] {
-  claim result.size <= entry.size
+// A part's text in front of its extension, and the extension, which may be empty.
+pub spec fn numbers_text(part: [u8]) -> [u8] {
+  claim result.size <= part.size
 
-  entry[..entry.find_where(byte => "xXeE#".has(byte)) else entry.size]
+  part[..part.find_where(byte => "xXeE#".has(byte)) else part.size]
 }
 
-pub spec fn extension_part(entry: [u8]) -> [u8] { entry[numbers_part(entry).size..] }
+pub spec fn extension_text(part: [u8]) -> [u8] { part[numbers_text(part).size..] }
 
 // It can be read, and it asks for numbers that are all of one service, which the terms allow.
-pub spec fn is_good_entry(plan: Plan, terms: Terms, entry: [u8]) -> Bool {
-  extension = extension_part(entry)
-  ends_in(plan, terms, numbers_part(entry)) is some(ends)
+pub spec fn is_good_first_part(plan: Plan, terms: Terms, part: [u8]) -> Bool {
+  extension = extension_text(part)
+  ends_in(plan, terms, numbers_text(part)) is some(ends)
     and ends.first <= ends.last
     and (extension.size == 0 or (syntax.is_extension(extension) and ends.first == ends.last))
     and terms.services.has(ends.service)
@@ -30,21 +30,15 @@ pub spec fn is_good_entry(plan: Plan, terms: Terms, entry: [u8]) -> Bool {
     }
 }
 
-// The range and the service are those of the entry's numbers, whatever its extension is.
-pub spec fn asks_for(
-  plan: Plan,
-  terms: Terms,
-  entry: [u8],
-  range: Range,
-  service: Service,
-) -> Bool {
-  ends_in(plan, terms, numbers_part(entry)) is some(ends) and ends.are_those_of(range, service)
+// The range and the service are those of the part's numbers, whatever its extension is.
+pub spec fn asks_for(plan: Plan, terms: Terms, part: [u8], range: Range, service: Service) -> Bool {
+  ends_in(plan, terms, numbers_text(part)) is some(ends) and ends.are_those_of(range, service)
 }
 
-// If the entry has a shorthand end, the range ends in it, and the digits that weren't written again
+// If the part has a shorthand end, the range ends in it, and the digits that weren't written again
 // are the same throughout.
-pub spec fn never_rolls_over(plan: Plan, terms: Terms, entry: [u8], range: Range) -> Bool {
-  shorthand = shorthand_in(plan, terms, numbers_part(entry)) else return true
+pub spec fn never_rolls_over(plan: Plan, terms: Terms, part: [u8], range: Range) -> Bool {
+  shorthand = shorthand_in(plan, terms, numbers_text(part)) else return true
   unit = pow10(shorthand.size)
   range.last % unit == value_of_digits(shorthand, 10) and every number: Int {
     if range.has(number) { number / unit == range.first / unit }
@@ -53,8 +47,8 @@ pub spec fn never_rolls_over(plan: Plan, terms: Terms, entry: [u8], range: Range
 
 // The range changes no more of its start's last digits than its end has. This looks at neither the
 // plan nor the terms, so it holds however they say that the end is read.
-pub spec fn keeps_unwritten_digits(entry: [u8], range: Range) -> Bool {
-  written = digits_in(sides_of(numbers_part(entry)).1 else []).size
+pub spec fn keeps_unwritten_digits(part: [u8], range: Range) -> Bool {
+  written = digits_in(sides_of(numbers_text(part)).1 else []).size
   differ_only_in_last(written, decimal(range.first), decimal(range.last))
 }
 
@@ -62,10 +56,10 @@ spec fn differ_only_in_last(count: Int, a: [u8], b: [u8]) -> Bool {
   a.size == b.size and every at, digit in a { at >= a.size - count or digit == b[at] }
 }
 
-// The entry has a shorthand end that's below the digits that it would replace.
-pub spec fn has_falling_shorthand(plan: Plan, terms: Terms, entry: [u8]) -> Bool {
-  start_in(plan, terms, numbers_part(entry)) is some(start)
-    and shorthand_in(plan, terms, numbers_part(entry)) is some(shorthand)
+// The part has a shorthand end that's below the digits that it would replace.
+pub spec fn has_falling_shorthand(plan: Plan, terms: Terms, part: [u8]) -> Bool {
+  start_in(plan, terms, numbers_text(part)) is some(start)
+    and shorthand_in(plan, terms, numbers_text(part)) is some(shorthand)
     and value_of_digits(shorthand, 10) < value_of_digits(start.digits, 10) % pow10(shorthand.size)
 }
 
@@ -76,7 +70,7 @@ pub spec fn Ends.are_those_of(self, range: Range, service: Service) -> Bool {
   range.first == @first and range.last == @last and service == @service
 }
 
-// The text is an entry without its extension. A single number is both ends.
+// The text is a first part without its extension. A single number is both ends.
 pub spec fn ends_in(plan: Plan, terms: Terms, text: [u8]) -> Ends? {
   start = try start_in(plan, terms, text)
   last = try last_digits(plan, terms, text, start)
@@ -215,18 +209,17 @@ pub spec fn adds_just_its_number(previous: Number, part: [u8], range: Range) -> 
     and differ_only_in_last(4, decimal(previous), digits)
 }
 
-// The ends of a slash list's part, if it's good and so are those before it. An entry with no slash
-// is a list of one part.
+// The ends of an item's part, if it's good and so are those before it.
 pub spec fn good_part(plan: Plan, terms: Terms, parts: [[u8]], at: Int) -> Ends? {
   decreases at
 
   if at < 0 or at >= parts.size { return none }
   if at == 0 {
-    if not is_good_entry(plan, terms, parts[0]) { return none }
-    return ends_in(plan, terms, numbers_part(parts[0]))
+    if not is_good_first_part(plan, terms, parts[0]) { return none }
+    return ends_in(plan, terms, numbers_text(parts[0]))
   }
 
-  if extension_part(parts[0]).size > 0 { return none }
+  if extension_text(parts[0]).size > 0 { return none }
   good_ending(plan, terms, (try good_part(plan, terms, parts, at - 1)).last, parts[at])
 }
 
@@ -240,8 +233,8 @@ pub spec fn is_acceptable_part(plan: Plan, terms: Terms, parts: [[u8]], at: Int)
     }
 }
 
-pub spec fn is_acceptable(plan: Plan, terms: Terms, list: [u8]) -> Bool {
-  every at in 0..list.parts('/').size { is_acceptable_part(plan, terms, list.parts('/'), at) }
+pub spec fn is_acceptable(plan: Plan, terms: Terms, item: [u8]) -> Bool {
+  every at in 0..item.parts('/').size { is_acceptable_part(plan, terms, item.parts('/'), at) }
 }
 
 pub spec fn is_first_bad_part(plan: Plan, terms: Terms, parts: [[u8]], at: Int) -> Bool {
@@ -253,7 +246,7 @@ pub spec fn is_first_bad_part(plan: Plan, terms: Terms, parts: [[u8]], at: Int) 
 // The part is an ending that names a lower number than the good part before it.
 pub spec fn is_falling_part(plan: Plan, terms: Terms, parts: [[u8]], at: Int) -> Bool {
   0 < at < parts.size
-    and extension_part(parts[0]).size == 0
+    and extension_text(parts[0]).size == 0
     and good_part(plan, terms, parts, at - 1) is some(previous)
     and is_falling_ending(plan, previous.last, parts[at])
 }
@@ -271,5 +264,5 @@ pub spec fn is_written_in_part(
   0 <= at < parts.size
     and good_part(plan, terms, parts, at) is some(ends)
     and ends.are_those_of(range, service)
-    and extension == if at == 0 { digits_in(extension_part(parts[0])) } else { [] }
+    and extension == if at == 0 { digits_in(extension_text(parts[0])) } else { [] }
 }

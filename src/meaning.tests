@@ -1,7 +1,7 @@
 // The claims hold the code to what meaning.stet says. These tests don't rely on that: they start
 // from the numbers that a customer wants, write them down, and expect to get them back.
 
-import ./entries { Reason, read_entry }
+import ./entries { Reason, read_first_part }
 import ./numbers { range }
 import ./plans { dialing, series }
 
@@ -35,7 +35,7 @@ fn Setting.plan(self) -> Plan {
 
 fn Setting.read(self, entry: Str) -> Range {
   area_code = if @country.trunk.is_empty() { "" } else { "25" }
-  read_entry(@plan(), Terms { area_code, services: [:geographic] }, entry).range
+  read_first_part(@plan(), Terms { area_code, services: [:geographic] }, entry).range
 }
 
 // Scrambles the draw, since generated numbers are mostly small.
@@ -124,11 +124,11 @@ test "an end with no prefix replaces its start's last digits or is refused, in a
   }
 
   for end in 1..10_000 {
-    listing = read_entry(plan, terms, "022950-{end}") catch _ { continue }
+    listing = read_first_part(plan, terms, "022950-{end}") catch _ { continue }
     unit = 10.pow("{end}".size)
     expect listing.range.first == 9_22950
     expect listing.range.last == 9_22950 / unit * unit + end
   }
 
-  expect read_entry(plan, terms, "022950-9").range == range(9_22950, 9_22959)
+  expect read_first_part(plan, terms, "022950-9").range == range(9_22950, 9_22959)
 }

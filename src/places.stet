@@ -1,6 +1,7 @@
-// Finds where each entry is in a request's text.
+// Finds where each item is in a request's text. An item is what's between two separators: a number,
+// a range or a whole slash list.
 
-// An entry is the `size` bytes from `offset` on. Its line and its column, which is in bytes, are
+// An item is the `size` bytes from `offset` on. Its line and its column, which is in bytes, are
 // counted from 1.
 pub data Place { line: Size, column: Size, offset: Size, size: Size }
 
@@ -55,15 +56,15 @@ pub spec fn take_in_all(places: [Place], text: [u8], start: Int, end: Int) -> Bo
   }
 }
 
-// The bytes are one entry at most, since they have no separator, and no blank at either end.
-spec fn is_one_entry(text: [u8], start: Int, end: Int) -> Bool {
+// The bytes are one item at most, since they have no separator, and no blank at either end.
+spec fn is_one_item(text: [u8], start: Int, end: Int) -> Bool {
   0 <= start < end <= text.size
     and not is_blank(text, start)
     and not is_blank(text, end - 1)
     and every at in start..end { not is_separator(text[at]) }
 }
 
-// The places are in order, with a separator between any two, so no entry is cut in two.
+// The places are in order, with a separator between any two, so no item is cut in two.
 spec fn are_separated(places: [Place], text: [u8]) -> Bool {
   every j in 0..places.size {
     every i in 0..j {
@@ -90,11 +91,11 @@ spec fn is_at(text: [u8], offset: Int, line: Int, column: Int) -> Bool {
 }
 
 // Splits a request at line ends, form feeds, commas and semicolons, and leaves out the blanks
-// around each entry.
-pub fn find_entries(text: [u8]) -> List<Place> {
+// around each item.
+pub fn find_items(text: [u8]) -> List<Place> {
   claim every place in result { place.offset + place.size <= text.size }
   claim take_in_all(result, text, start_of_text(text), text.size)
-  claim every place in result { is_one_entry(text, place.offset, place.offset + place.size) }
+  claim every place in result { is_one_item(text, place.offset, place.offset + place.size) }
   claim are_separated(result, text)
   claim every place in result { is_at(text, place.offset, place.line, place.column) }
 
@@ -118,7 +119,7 @@ pub fn find_entries(text: [u8]) -> List<Place> {
       if ends_line(text, at) { (line, line_start) = (line + 1, at + 1) }
       at += 1
     } else {
-      end = entry_end(text, at)
+      end = item_end(text, at)
       places.push(Place { line, column: at - line_start + 1, offset: at, size: end - at })
       at = end
     }
@@ -127,12 +128,12 @@ pub fn find_entries(text: [u8]) -> List<Place> {
   places
 }
 
-// Returns where the entry that begins at `start` ends, which is after its last byte that isn't
+// Returns where the item that begins at `start` ends, which is after its last byte that isn't
 // blank.
-fn entry_end(text: [u8], start: Size) -> Size {
+fn item_end(text: [u8], start: Size) -> Size {
   require start < text.size and not is_blank(text, start) and not is_separator(text[start])
 
-  claim start < result <= text.size and is_one_entry(text, start, result)
+  claim start < result <= text.size and is_one_item(text, start, result)
 
   // Only blanks come between its end and the next separator.
   claim every next in result..text.size {

@@ -1,5 +1,5 @@
 fn located(text: Str) -> List<Text> {
-  find_entries(text).map(place => {
+  find_items(text).map(place => {
     "{place.line}:{text.bytes[place.offset..place.offset + place.size].utf8_lossy()}"
   })
 }
@@ -17,7 +17,7 @@ test located {
 }
 
 test "a column counts bytes from the start of its line, without a byte order mark" {
-  expect find_entries("\u{feff} 1;\u{a0}2,3\r\n\n\t4 5 ") == [
+  expect find_items("\u{feff} 1;\u{a0}2,3\r\n\n\t4 5 ") == [
     Place { line: 1, column: 2, offset: 4, size: 1 },
     Place { line: 1, column: 6, offset: 8, size: 1 },
     Place { line: 1, column: 8, offset: 10, size: 1 },

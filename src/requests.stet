@@ -1,16 +1,16 @@
 // Reads all of a request's entries, or says which are wrong.
 
-import ./entries { Listing, Reason, Terms, is_transferable, read_entry }
+import ./entries { Listing, Reason, Terms, is_transferable, read_first_part }
 import ./holdings { Held }
-import ./lists { is_from_terms, read_list }
+import ./items { is_from_terms, read_item }
 import ./meaning
 import ./numbers { Range }
-import ./places { Place, find_entries }
+import ./places { Place, find_items }
 import ./plans { Plan, Service }
 import ./syntax
 
-// A number or a range, as the request lists it. Each part of a slash list is an entry of its own,
-// with the place of the whole list.
+// A number or a range that the request lists. An item has an entry for each of its parts, so a
+// slash list has several, all with the place of the whole item.
 pub data Entry {
   place: Place,
   range: Range,
@@ -19,7 +19,7 @@ pub data Entry {
   extension: Text,
 }
 
-// One part of the slash list at a place. An entry with no slash has just the part at index 0.
+// One part of the item at a place. An item with no slash has just the part at index 0.
 pub spec data Part { place: Place, index: Int }
 
 // Every part at each of the places, in the order written.
@@ -49,10 +49,11 @@ spec fn Entry.is_held(self, terms: Terms) -> Bool {
   }
 }
 
+// The place of an item, and what's wrong with its first bad entry.
 pub data Problem { place: Place, reason: Reason }
 
 pub spec fn Problem.tells_of_first_bad_part(self, plan: Plan, terms: Terms, text: [u8]) -> Bool {
-  lists.is_true_of_first_bad_part(@reason, plan, terms, @place.bytes_in(text))
+  items.is_true_of_first_bad_part(@reason, plan, terms, @place.bytes_in(text))
 }
 
 // Why a request was refused. None of it is transferred then. A case's position is its value in C,
@@ -62,7 +63,7 @@ pub type Refusal =
   // prefix and so no local numbers.
   | bad_area_code
   | no_entries
-  // There's a problem for each entry that's wrong, in the request's order.
+  // There's a problem for each item that has a bad entry, in the request's order.
   | bad_entries(List<Problem>)
   // The index of the first holding that ends below its start, or has a number that isn't in the
   // plan.
@@ -140,9 +141,9 @@ pub spec fn take_only_what_is_written(
 }
 
 // Accepting it would take a range to roll over, or an extension to become part of a number.
-spec fn has_doubtful_digits(plan: Plan, terms: Terms, list: [u8]) -> Bool {
-  meaning.has_falling_shorthand(plan, terms, list.parts('/')[0])
-    or meaning.extension_part(list).has('/')
+spec fn has_doubtful_digits(plan: Plan, terms: Terms, item: [u8]) -> Bool {
+  meaning.has_falling_shorthand(plan, terms, item.parts('/')[0])
+    or meaning.extension_text(item).has('/')
 }
 
 spec fn are_read_from(
@@ -163,7 +164,7 @@ pub fn read_entries(plan: Plan, terms: Terms, held: Held?, text: [u8]) -> List<E
   proved require has_good_area_code(plan, terms) and is_from_terms(held, terms)
 
   // Nothing is skipped: each part has its entry, with the numbers that are written there.
-  spec parts = parts_at(text, find_entries(text))
+  spec parts = parts_at(text, find_items(text))
   claim if succeeds { result.size == parts.size }
   claim if succeeds {
     every at, entry in result { entry.is_as_written(plan, terms, text, parts[at]) }
@@ -172,7 +173,7 @@ pub fn read_entries(plan: Plan, terms: Terms, held: Held?, text: [u8]) -> List<E
   claim if succeeds {
     every at, entry in result {
       if parts[at].index == 0 {
-        read_entry(plan, terms, parts[at].bytes_in(text)) returns listing
+        read_first_part(plan, terms, parts[at].bytes_in(text)) returns listing
           and listing.range == entry.range
       }
     }
@@ -189,12 +190,12 @@ pub fn read_entries(plan: Plan, terms: Terms, held: Held?, text: [u8]) -> List<E
   }
 
   claim if succeeds {
-    every place in find_entries(text) { not has_doubtful_digits(plan, terms, place.bytes_in(text)) }
+    every place in find_items(text) { not has_doubtful_digits(plan, terms, place.bytes_in(text)) }
   }
 
-  // A request is refused just when something is wrong with it, and each bad entry is pointed out.
-  spec bad = bad_places(plan, terms, text, find_entries(text))
-  claim if find_entries(text).size == 0 {
+  // A request is refused just when something is wrong with it, and each bad item is pointed out.
+  spec bad = bad_places(plan, terms, text, find_items(text))
+  claim if find_items(text).size == 0 {
     fails :no_entries
   } else if bad.size == 0 {
     succeeds
@@ -206,7 +207,7 @@ pub fn read_entries(plan: Plan, terms: Terms, held: Held?, text: [u8]) -> List<E
     every problem in problems { problem.tells_of_first_bad_part(plan, terms, text) }
   }
 
-  found = find_entries(text)
+  found = find_items(text)
   if found.is_empty() { fail :no_entries }
 
   var accepted = List<Entry>(), problems = List<Problem>(), listings = List<Listing>()
@@ -219,7 +220,7 @@ pub fn read_entries(plan: Plan, terms: Terms, held: Held?, text: [u8]) -> List<E
       every index, entry in accepted {
         part = parts_at(text, found[..at])[index]
         if part.index == 0 {
-          read_entry(plan, terms, part.bytes_in(text)) returns listing
+          read_first_part(plan, terms, part.bytes_in(text)) returns listing
             and listing.range == entry.range
         }
       }
@@ -233,7 +234,7 @@ pub fn read_entries(plan: Plan, terms: Terms, held: Held?, text: [u8]) -> List<E
     invariant problems.map(problem => problem.place) == bad_places(plan, terms, text, found[..at])
     invariant every problem in problems { problem.tells_of_first_bad_part(plan, terms, text) }
 
-    read_list(plan, terms, held, written_at(text, place), edit listings) catch reason {
+    read_item(plan, terms, held, written_at(text, place), edit listings) catch reason {
       problems.push(Problem { place, reason })
       continue
     }

@@ -1,4 +1,4 @@
-// Takes one entry of a request apart, without looking at the plan.
+// Reads the digits and the marks in one part of an item, without looking at the plan.
 
 part proofs/digits
 
@@ -104,13 +104,13 @@ pub fn begins_extension(byte: u8) -> Bool {
   byte is 'x' | 'X' | 'e' | 'E' | '#'
 }
 
-// Returns what comes before an entry's extension, which is all of it if there's none.
-pub fn before_extension(entry: [u8]) -> [u8] {
-  claim result.size <= entry.size and result == entry[..result.size]
+// Returns what comes before a part's extension, which is all of it if there's none.
+pub fn before_extension(part: [u8]) -> [u8] {
+  claim result.size <= part.size and result == part[..result.size]
   claim not result.any(byte => begins_extension(byte))
-  claim result.size == entry.size or begins_extension(entry[result.size])
+  claim result.size == part.size or begins_extension(part[result.size])
 
-  entry[..entry.find_where(byte => begins_extension(byte)) else entry.size]
+  part[..part.find_where(byte => begins_extension(byte)) else part.size]
 }
 
 // Reads the digits of an extension such as "ext. 12".

@@ -1,4 +1,4 @@
-// Why a good entry's end changes only the digits that it writes. Whatever the end leaves out is the
+// Why a good range's end changes only the digits that it writes. Whatever the end leaves out is the
 // same as in the start, and the two are of one length.
 
 part of meaning
@@ -62,18 +62,18 @@ proof fn end_keeps_front(plan: Plan, terms: Terms, text: [u8], start: Dialed, la
   if sides_of(text).1 is some(end) { numbers_are_spelled_out(plan, terms, end) }
 }
 
-pub proof fn good_entry_keeps_unwritten_digits(
+pub proof fn good_range_keeps_unwritten_digits(
   plan: Plan,
   terms: Terms,
-  entry: [u8],
+  part: [u8],
   range: Range,
   service: Service,
 ) {
   require plans.are_digits(terms.area_code)
-  require is_good_entry(plan, terms, entry), asks_for(plan, terms, entry, range, service)
-  claim keeps_unwritten_digits(entry, range)
+  require is_good_first_part(plan, terms, part), asks_for(plan, terms, part, range, service)
+  claim keeps_unwritten_digits(part, range)
 
-  text = numbers_part(entry)
+  text = numbers_text(part)
   if start_in(plan, terms, text) is some(start)
       and last_digits(plan, terms, text, start) is some(last) {
     end_keeps_front(plan, terms, text, start, last)

@@ -4,10 +4,11 @@
 part proofs/shorthand
 
 import ./blocks { FreeDigits, block_size }
+import ./digits { are_digits, number_of }
 import ./holdings { Holding, NotHeld }
 import ./meaning { has_misgrouped_end }
 import ./numbers { Number, Range }
-import ./plans { Plan, Service, are_digits }
+import ./plans { Plan, Service }
 import ./syntax { Written }
 
 // What the registry knows about one transfer, apart from its text.
@@ -268,7 +269,7 @@ fn read_ending(plan: Plan, terms: Terms, previous: Number, text: [u8]) -> Listin
   }
 
   digits = before.first_bytes(before.size - ending.size) + ending
-  if plans.number_of(digits) < previous { fail :ending_below_previous }
+  if number_of(digits) < previous { fail :ending_below_previous }
 
   // The ending may lead into another series, with a length and a service of its own.
   (number, series) = find_number(plan, digits)
@@ -325,7 +326,7 @@ fn find_number(plan: Plan, digits: Str) -> (Number, plans.Series) fails Reason {
 
   proof plans.shorthand_fits_in_pattern(allocation.series)
   proof one_decimal(digits)
-  (plans.number_of(digits), allocation.series)
+  (number_of(digits), allocation.series)
 }
 
 // Returns a number's digits from its area code on, in whichever form it was written.

@@ -1,11 +1,11 @@
 // Reads one item of a request. Its slashes cut it into parts, so 020 555 0100/05/12 has three, and
 // an item with no slash has one. Each part is read as an entry.
 
+import ./digits { are_digits }
 import ./entries { Listing, Reason, Terms, is_transferable, read_entry, read_first_part }
 import ./holdings { Held }
 import ./meaning
-import ./plans { Plan, are_digits }
-import ./syntax
+import ./plans { Plan }
 
 pub spec fn is_from_terms(held: Held?, terms: Terms) -> Bool {
   if terms.holdings is some(given) {

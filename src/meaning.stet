@@ -3,6 +3,7 @@
 
 part proofs/slashes, proofs/unwritten
 
+import ./digits { are_digits }
 import ./entries { Terms }
 import ./holdings { holds }
 import ./numbers { Number, Range }

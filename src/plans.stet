@@ -3,6 +3,7 @@
 part proofs/patterns
 
 import ./blocks { Block }
+import ./digits { are_digits, is_digits, number_of }
 import ./numbers { Number, NumberSet, Range, max_digits }
 
 pub table Service | title: Str {
@@ -23,10 +24,6 @@ pub data Dialing {
   trunk_prefix: Text,
   // Dialed in place of a +, such as "00". It's empty if only a + will do.
   international_prefix: Text,
-}
-
-pub spec fn are_digits(text: [u8]) -> Bool {
-  every byte in text { byte.is_digit() }
 }
 
 spec fn is_country_code(code: [u8]) -> Bool {
@@ -257,8 +254,6 @@ export fn Plan.new(dialing: Dialing, series: [Series]) -> Plan fails BadPlan {
   Plan { dialing, allocations, index_by_prefix, by_service, all_numbers }
 }
 
-pub fn is_digits(text: [u8]) -> Bool { text.all(byte => byte.is_digit()) }
-
 fn check_dialing(dialing: Dialing) fails BadPlan {
   claim succeeds == is_good_dialing(dialing)
 
@@ -339,18 +334,6 @@ fn may_look_international(dialing: Dialing, leading: Str) -> Bool {
   exit = dialing.international_prefix
   dialed = dialing.trunk_prefix + leading
   not exit.is_empty() and (dialed.starts_with(exit) or exit.starts_with(dialed))
-}
-
-// Reads a country code and more digits, at most 15 in all.
-pub fn number_of(digits: Str) -> Number {
-  proved require are_digits(digits) and 1 <= digits.size <= 15 and digits[0] != '0'
-
-  claim result == value_of_digits(digits, 10)
-  claim never panics
-
-  proof value_fits_its_digits(digits)
-  value = digits.parse_digits(10) else panic("a number has only digits")
-  Number.of(value) else panic("a number has at most 15 digits")
 }
 
 fn numbers_of(allocations: [Allocation], service: Service) -> NumberSet {

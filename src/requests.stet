@@ -1,5 +1,6 @@
 // Reads all of a request's entries, or says which are wrong.
 
+import ./digits { are_digits, is_digits }
 import ./entries { Listing, Reason, Terms, is_transferable, read_first_part }
 import ./holdings { Held }
 import ./items { is_from_terms, read_item }
@@ -7,7 +8,6 @@ import ./meaning
 import ./numbers { Range }
 import ./places { Place, find_items }
 import ./plans { Plan, Service }
-import ./syntax
 
 // A number or a range that the request lists. An item has an entry for each of its parts, so a
 // slash list has several, all with the place of the whole item.
@@ -90,7 +90,7 @@ export fn Refusal.explain(self) -> Text {
 }
 
 pub spec fn has_good_area_code(plan: Plan, terms: Terms) -> Bool {
-  plans.are_digits(terms.area_code)
+  are_digits(terms.area_code)
     and (terms.area_code.size == 0
       or (plan.dialing.trunk_prefix.size > 0 and plan.has_number_under(terms.area_code)))
 }
@@ -277,7 +277,7 @@ fn written_at(text: [u8], place: Place) -> [u8] {
 // Without a trunk prefix, nothing would tell a local number from a national one.
 fn is_usable(area_code: Str, plan: Plan) -> Bool {
   area_code.is_empty()
-    or (plans.is_digits(area_code)
+    or (is_digits(area_code)
       and not plan.dialing.trunk_prefix.is_empty()
       and plan.has_any_under(area_code))
 }

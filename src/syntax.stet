@@ -1,8 +1,8 @@
 // Reads the digits and the marks in one part of an item, without looking at the plan.
 
-part proofs/digits
+part proofs/tidying
 
-import ./plans { are_digits, is_digits }
+import ./digits { are_digits, is_digits }
 
 // A number, or a range's end. `digits` is its `text` without the punctuation.
 pub type Written {

@@ -187,11 +187,6 @@ pub proof fn shorthand_fits_in_pattern(series: Series) {
   groups_hold_all_but_spaces(series.pattern)
 }
 
-proof fn value_fits_its_digits(digits: [u8]) {
-  require are_digits(digits), digits.size > 0, digits[0] != '0'
-  claim 1 <= value_of_digits(digits, 10) < pow10(digits.size)
-}
-
 spec fn total_size(words: [[u8]]) -> Int {
   claim result >= 0
 

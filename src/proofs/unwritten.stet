@@ -32,11 +32,11 @@ proof fn ends_are_as_long(plan: Plan, service: Service, first: Int, last: Int) {
 
 // They're the country code and more digits, so their value is written as just these.
 spec fn is_spelled_out(plan: Plan, digits: [u8]) -> Bool {
-  digits.starts_with(plan.dialing.country_code) and plans.are_digits(digits)
+  digits.starts_with(plan.dialing.country_code) and are_digits(digits)
 }
 
 proof fn numbers_are_spelled_out(plan: Plan, terms: Terms, side: [u8]) {
-  require plans.are_digits(terms.area_code)
+  require are_digits(terms.area_code)
 
   spec code = plan.dialing.country_code.bytes
   claim if number_in(plan, terms, side) is some(number) {
@@ -50,7 +50,7 @@ proof fn numbers_are_spelled_out(plan: Plan, terms: Terms, side: [u8]) {
 }
 
 proof fn end_keeps_front(plan: Plan, terms: Terms, text: [u8], start: Dialed, last: [u8]) {
-  require plans.are_digits(terms.area_code)
+  require are_digits(terms.area_code)
   require start_in(plan, terms, text) == start, last_digits(plan, terms, text, start) == last
   claim is_spelled_out(plan, start.digits) and is_spelled_out(plan, last)
   claim if start.digits.size == last.size {
@@ -69,7 +69,7 @@ pub proof fn good_range_keeps_unwritten_digits(
   range: Range,
   service: Service,
 ) {
-  require plans.are_digits(terms.area_code)
+  require are_digits(terms.area_code)
   require is_good_first_part(plan, terms, part), asks_for(plan, terms, part, range, service)
   claim keeps_unwritten_digits(part, range)
 

@@ -1,8 +1,9 @@
 import ./src/entries { Reason, sample_terms }
 import ./src/holdings { Holding, NotHeld, holding }
 import ./src/numbers { range }
+import ./src/patterns { Service, series }
 import ./src/places { Place }
-import ./src/plans { Plan, Service, dialing, sample_plan, series }
+import ./src/plans { Plan, dialing, sample_plan }
 import ./src/requests { Problem }
 
 const sample_request = """

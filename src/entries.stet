@@ -8,7 +8,8 @@ import ./digits { are_digits, number_of }
 import ./holdings { Holding, NotHeld }
 import ./meaning { has_misgrouped_end }
 import ./numbers { Number, Range }
-import ./plans { Plan, Service }
+import ./patterns { Series, Service }
+import ./plans { Dialing, Plan }
 import ./syntax { Written }
 
 // What the registry knows about one transfer, apart from its text.
@@ -203,7 +204,7 @@ fn read_range(plan: Plan, terms: Terms, text: [u8]) -> (Range, Service) fails Re
   (Range { first, last }, series.service)
 }
 
-fn is_shorthand(end: Written, series: plans.Series) -> Bool {
+fn is_shorthand(end: Written, series: Series) -> Bool {
   not end.has_plus and end.digits.size <= series.max_shorthand_digits()
 }
 
@@ -215,7 +216,7 @@ fn is_in_area(plan: Plan, terms: Terms, number: Number) -> Bool {
 
 // A digit too few or too many shifts all those before it, which can add thousands of numbers to a
 // range. Only the gaps in an end can show that, so an end of one group has to be taken as it is.
-fn lines_up(end: Written, start: Written, series: plans.Series) -> Bool {
+fn lines_up(end: Written, start: Written, series: Series) -> Bool {
   groups = end.group_sizes()
   groups.size < 2 or start.group_sizes().ends_with(groups) or series.group_sizes().ends_with(groups)
 }
@@ -278,7 +279,7 @@ fn read_ending(plan: Plan, terms: Terms, previous: Number, text: [u8]) -> Listin
   Listing { range: Range { first: number, last: number }, service: series.service, extension: "" }
 }
 
-fn read_number(plan: Plan, terms: Terms, written: Written) -> (Number, plans.Series) fails Reason {
+fn read_number(plan: Plan, terms: Terms, written: Written) -> (Number, Series) fails Reason {
   proved require are_digits(terms.area_code)
 
   spec dialed = meaning.number_in(plan, terms, written.text)
@@ -302,7 +303,7 @@ fn read_number(plan: Plan, terms: Terms, written: Written) -> (Number, plans.Ser
 }
 
 // Looks up a number's international digits in the plan.
-fn find_number(plan: Plan, digits: Str) -> (Number, plans.Series) fails Reason {
+fn find_number(plan: Plan, digits: Str) -> (Number, Series) fails Reason {
   proved require are_digits(digits) and digits.starts_with(plan.dialing.country_code)
 
   claim if meaning.in_plan(plan, digits) is some(number) {
@@ -324,7 +325,7 @@ fn find_number(plan: Plan, digits: Str) -> (Number, plans.Series) fails Reason {
     fail :wrong_length(WrongLength { found, expected: allocation.national_length })
   }
 
-  proof plans.shorthand_fits_in_pattern(allocation.series)
+  proof patterns.shorthand_fits_in_pattern(allocation.series)
   proof one_decimal(digits)
   (number_of(digits), allocation.series)
 }
@@ -354,7 +355,7 @@ fn national_digits(plan: Plan, terms: Terms, written: Written) -> Text fails Rea
 }
 
 // Where there's no trunk prefix, no number is local.
-fn is_local(written: Written, dialing: plans.Dialing) -> Bool {
+fn is_local(written: Written, dialing: Dialing) -> Bool {
   exit = dialing.international_prefix
   not written.has_plus
     and not written.digits.starts_with(dialing.trunk_prefix)

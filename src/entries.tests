@@ -1,5 +1,6 @@
 import ./numbers { range }
-import ./plans { dialing, sample_plan, series }
+import ./patterns { series }
+import ./plans { dialing, sample_plan }
 
 pub fn sample_terms() -> Terms {
   Terms { area_code: "20", services: [:geographic, :nomadic, :mobile, :toll_free] }

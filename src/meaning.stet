@@ -7,7 +7,8 @@ import ./digits { are_digits }
 import ./entries { Terms }
 import ./holdings { holds }
 import ./numbers { Number, Range }
-import ./plans { Plan, Series, Service }
+import ./patterns { Series, Service }
+import ./plans { Plan }
 import ./syntax { digits_in, groups_in, is_readable, sides_of }
 
 // A part's text in front of its extension, and the extension, which may be empty.

@@ -3,7 +3,8 @@
 
 import ./entries { Reason, read_first_part }
 import ./numbers { range }
-import ./plans { dialing, series }
+import ./patterns { series }
+import ./plans { dialing }
 
 table Country | code: Str | trunk: Str | exit: Str {
   usual       | "999"     | "0"        | "00"

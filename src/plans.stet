@@ -1,20 +1,11 @@
 // A country's numbering plan: how its numbers are dialed, which exist, and what each is for.
 
-part proofs/patterns
+part proofs/lookups
 
 import ./blocks { Block }
-import ./digits { are_digits, is_digits, number_of }
+import ./digits { are_digits, is_digits }
 import ./numbers { Number, NumberSet, Range, max_digits }
-
-pub table Service | title: Str {
-  geographic      | "geographic"
-  mobile          | "mobile"
-  nomadic         | "nomadic"
-  toll_free       | "toll-free"
-  shared_cost     | "shared-cost"
-  premium_rate    | "premium-rate"
-  special         | "special"
-}
+import ./patterns { Series, Service, fits, range_under, without_spaces }
 
 // The digits that are dialed in front of a national number.
 pub data Dialing {
@@ -28,55 +19,6 @@ pub data Dialing {
 
 spec fn is_country_code(code: [u8]) -> Bool {
   1 <= code.size <= 3 and code[0] != '0' and are_digits(code)
-}
-
-// One row of a plan.
-pub data Series {
-  // The digits that begin these national numbers, and then an x for each other digit, as in
-  // "20 xxx xxxx". The spaces say how to print one. If there are any, the first group is the
-  // area or network code, and a range's shorthand end can't change it.
-  pattern: Text,
-  service: Service,
-}
-
-// The pattern without its spaces, so it has a digit or an x for each digit of a national number.
-pub spec fn Series.symbols(self) -> [u8] { without_spaces(@pattern) }
-
-spec fn without_spaces(text: [u8]) -> [u8] { text.filter(byte => byte != ' ') }
-
-pub spec fn Series.groups(self) -> [Int] { sizes_between_spaces(@pattern) }
-
-spec fn sizes_between_spaces(text: [u8]) -> [Int] {
-  text.parts(' ').map(group => group.size).filter(size => size > 0)
-}
-
-// The digits that all of its national numbers begin with.
-pub spec fn Series.leading(self) -> [u8] { @symbols()[..@symbols().find_or_end('x')] }
-
-// Spaces aside, the pattern is some digits and then some x's.
-pub spec fn Series.is_well_formed(self) -> Bool {
-  symbols = @symbols()
-  leading = @leading().size
-  symbols.size > 0 and every at, byte in symbols {
-    if at < leading { byte.is_digit() } else { byte == 'x' }
-  }
-}
-
-// There's a digit for each symbol, and it's the same one wherever the symbol isn't an x.
-pub spec fn fits(digits: [u8], symbols: [u8]) -> Bool {
-  digits.size == symbols.size and every at, digit in digits {
-    digit.is_digit() and (symbols[at] == 'x' or symbols[at] == digit)
-  }
-}
-
-// Written out, the number is the country code and then digits that fit the pattern.
-pub spec fn Series.has(self, country_code: [u8], number: Int) -> Bool {
-  number >= 0 and fits(decimal(number), country_code + @symbols())
-}
-
-// The most digits that a shorthand end may replace.
-pub spec fn Series.longest_shorthand(self) -> Int {
-  if @groups().size >= 2 { @groups()[1..].sum() } else { @symbols().count_of('x') }
 }
 
 spec fn is_good_dialing(dialing: Dialing) -> Bool {
@@ -195,22 +137,6 @@ pub spec fn Plan.has_number_under(self, digits: [u8]) -> Bool {
   }
 }
 
-pub proof fn plan_has_only_numbers(plan: Plan, number: Int) {
-  claim if plan.has(number) { 1 <= number <= 999_999_999_999_999 }
-}
-
-// No number is of two services, so one that may not be transferred can't pass as one that may.
-pub proof fn number_has_one_service(plan: Plan, number: Int, a: Service, b: Service) {
-  require plan.offers(a, number), plan.offers(b, number)
-  claim a == b
-
-  prove every series in plan.series() {
-    if series.has(plan.dialing.country_code, number) { plan.series_of(decimal(number)) == series }
-  } by {
-    fitting_digits_begin_in_series(plan, series, decimal(number))
-  }
-}
-
 // The series that these international digits begin in.
 pub spec fn Plan.series_of(self, digits: [u8]) -> Series? {
   @series()
@@ -274,60 +200,14 @@ fn allocate(dialing: Dialing, series: Series, index: Size) -> Allocation fails B
     result.series == series and result.follows_pattern(dialing.country_code)
   }
 
-  symbols = series.pattern.replace(" ", "")
-  proof removing_is_filtering(series.pattern, " ")
-  proof counts_one_byte(symbols, "x")
-  proof xs_come_last(symbols)
-  prove symbols == series.symbols()
-  leading = symbols[..symbols.find_or_end('x')]
-  if symbols.is_empty()
-      or not is_digits(leading)
-      or symbols.count("x") != symbols.size - leading.size {
-    fail :bad_pattern(index)
-  }
-
-  if dialing.country_code.size + symbols.size > max_digits { fail :too_long(index) }
+  (leading, free) = series.read_pattern() else fail :bad_pattern(index)
+  national_length = leading.size + free
+  if dialing.country_code.size + national_length > max_digits { fail :too_long(index) }
   if may_look_international(dialing, leading) { fail :looks_international(index) }
 
   prefix = dialing.country_code + leading
-  range = range_under(prefix, symbols.size - leading.size)
-  Allocation { series, prefix, national_length: symbols.size, range }
-}
-
-// Returns the numbers that are `prefix` and then `free` more digits.
-fn range_under(prefix: Str, free: Size) -> Range {
-  proved require are_digits(prefix) and 1 <= prefix.size <= 15 - free and prefix[0] != '0'
-
-  claim every number: Int {
-    result.has(number)
-      == (number >= 0 and fits(decimal(number), prefix.bytes + repeated_byte('x', free)))
-  }
-
-  proof range_of_pattern(prefix, free)
-  first = number_of(prefix + "0".repeat(free))
-  last = number_of(prefix + "9".repeat(free))
-  if last < first { panic("nines are larger than zeros") }
-  Range { first, last }
-}
-
-// The most digits that a shorthand end may have, which also limits an ending. They're those after
-// the area code, or if the pattern shows none, those that are free.
-pub fn Series.max_shorthand_digits(self) -> Int {
-  claim if @is_well_formed() { result == @longest_shorthand() } by {
-    trimming_keeps_groups(@pattern)
-    groups_after_first(@pattern.trim())
-    counts_one_byte(@pattern, "x")
-  }
-
-  (_, rest) = @pattern.trim().cut(' ')
-  if rest is some(groups) { groups.size - groups.count(" ") } else { @pattern.count("x") }
-}
-
-// The size of each of the pattern's groups, so "20 xxx xxxx" has 2, 3 and 4.
-pub fn Series.group_sizes(self) -> List<Size> {
-  claim if @is_well_formed() { result == @groups() } by { words_are_groups(@pattern) }
-
-  @pattern.words().map(group => group.size)
+  range = range_under(prefix, free)
+  Allocation { series, prefix, national_length, range }
 }
 
 fn may_look_international(dialing: Dialing, leading: Str) -> Bool {
@@ -449,10 +329,10 @@ export fn Plan.format_block(self, block: Block) -> Text {
   if rest.size != allocation.national_length { return "+{shown}" }
 
   var text = "+{@dialing.country_code}"
-  proof words_hold_all_symbols(allocation.series)
+  proof patterns.words_hold_all_symbols(allocation.series)
   for group in allocation.series.pattern.words() {
     invariant without_spaces(text) + rest == "+" + shown
-    invariant rest.size == total_size(_rest.remaining())
+    invariant rest.size == patterns.total_size(_rest.remaining())
     invariant every byte in rest.bytes { byte.is_digit() or byte == 'x' }
 
     written = rest.first_bytes(group.size)

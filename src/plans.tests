@@ -1,11 +1,8 @@
 import ./numbers { range }
+import ./patterns { series }
 
 pub fn dialing(country_code: Str, trunk_prefix: Str, international_prefix: Str) -> Dialing {
   Dialing { country_code, trunk_prefix, international_prefix }
-}
-
-pub fn series(pattern: Str, service: Service = :geographic) -> Series {
-  Series { pattern, service }
 }
 
 pub fn sample_plan() -> Plan {
@@ -58,21 +55,6 @@ test "a series has the numbers that fit its pattern" {
   expect plan.allocation_of("999345")?.range == range(999_345_0000, 999_345_9999)
   expect plan.allocation_of("99971")?.range == range(999_700_000_000, 999_799_999_999)
   expect plan.allocation_of("99934") is none
-}
-
-test "a pattern's groups are what its spaces set apart" {
-  expect series(each("20 xxx xxxx", "7x xxx xxxx", " 20  5xx xxxx ")).group_sizes() == [2, 3, 4]
-  expect series("3xxxxx").group_sizes() == [6]
-}
-
-fn max_shorthand_digits_of(pattern: Str) -> Int { series(pattern).max_shorthand_digits() }
-
-test max_shorthand_digits_of {
-  "20 xxx xxxx"    => 7
-  "7x xxx xxxx"    => 7
-  " 20  5xx xxxx " => 7
-  " 3xxxxx "       => 5
-  "112"            => 0
 }
 
 test "a range may cross series, but not a gap or another service" {

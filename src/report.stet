@@ -4,7 +4,8 @@ import ./blocks { Block }
 import ./holdings { Remainder }
 import ./numbers { NumberSet, Range }
 import ./overlaps { Overlap }
-import ./plans { Plan, Service }
+import ./patterns { Service }
+import ./plans { Plan }
 import ./requests { Entry }
 
 pub fn write(

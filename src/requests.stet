@@ -6,8 +6,9 @@ import ./holdings { Held }
 import ./items { is_from_terms, read_item }
 import ./meaning
 import ./numbers { Range }
+import ./patterns { Service }
 import ./places { Place, find_items }
-import ./plans { Plan, Service }
+import ./plans { Plan }
 
 // A number or a range that the request lists. An item has an entry for each of its parts, so a
 // slash list has several, all with the place of the whole item.

@@ -1,6 +1,6 @@
 // Why std's text functions read a pattern as the claims describe it.
 
-part of plans
+part of patterns
 
 spec fn has_plain_spaces(text: [u8]) -> Bool {
   every byte in text { byte is not '\t' | '\n' | '\r' | 12 }
@@ -140,54 +140,13 @@ proof fn number_in_pattern(prefix: [u8], free: Int, number: Int) {
   if free == 0 { one_decimal(prefix) } else { number_in_pattern(prefix, free - 1, number / 10) }
 }
 
-proof fn only_one_series_begins(plan: Plan, digits: [u8]) {
-  claim every allocation in plan.allocations {
-    if allocation.prefix.bytes.is_prefix_of(digits) { plan.series_of(digits) == allocation.series }
-  }
-
-  claim plan.series_of(digits) is none
-    or any allocation in plan.allocations { allocation.prefix.bytes.is_prefix_of(digits) }
-}
-
-pub proof fn fitting_digits_begin_in_series(plan: Plan, series: Series, digits: [u8]) {
-  require plan.series().has(series),
-    fits(digits, plan.dialing.country_code.bytes + series.symbols())
-  claim plan.series_of(digits) == series
-
-  only_one_series_begins(plan, digits)
-}
-
-pub proof fn number_has_its_series(plan: Plan, number: Int) {
-  require plan.has(number)
-
-  spec code = plan.dialing.country_code.bytes
-  claim number >= 0 and are_digits(decimal(number)) and decimal(number).starts_with(code)
-  claim plan.series_of(decimal(number)) is some(series)
-    and decimal(number).size == code.size + series.symbols().size
-    and series.longest_shorthand() <= series.symbols().size
-
-  if plan.series().first_where(series => series.has(code, number)) is some(series) {
-    fitting_digits_begin_in_series(plan, series, decimal(number))
-    shorthand_fits_in_pattern(series)
-  }
-}
-
-pub proof fn series_offers_its_number(plan: Plan, number: Int) {
-  require number >= 0
-
-  claim if plan.series_of(decimal(number)) is some(series)
-      and decimal(number).size == plan.dialing.country_code.size + series.symbols().size {
-    plan.offers(series.service, number)
-  }
-}
-
 pub proof fn shorthand_fits_in_pattern(series: Series) {
   claim series.longest_shorthand() <= series.symbols().size
 
   groups_hold_all_but_spaces(series.pattern)
 }
 
-spec fn total_size(words: [[u8]]) -> Int {
+pub spec fn total_size(words: [[u8]]) -> Int {
   claim result >= 0
 
   if words.size == 0 { 0 } else { words[0].size + total_size(words[1..]) }
@@ -197,7 +156,7 @@ proof fn total_size_is_sum(words: [[u8]]) {
   claim total_size(words) == words.map(word => word.size).sum()
 }
 
-proof fn words_hold_all_symbols(series: Series) {
+pub proof fn words_hold_all_symbols(series: Series) {
   require series.is_well_formed()
   claim total_size(series.pattern.bytes.word_list()) == series.symbols().size
 

@@ -58,7 +58,7 @@ proof fn end_keeps_front(plan: Plan, terms: Terms, text: [u8], start: Dialed, la
   }
 
   numbers_are_spelled_out(plan, terms, sides_of(text).0)
-  plans.shorthand_fits_in_pattern(start.series)
+  patterns.shorthand_fits_in_pattern(start.series)
   if sides_of(text).1 is some(end) { numbers_are_spelled_out(plan, terms, end) }
 }
 

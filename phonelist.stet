@@ -37,38 +37,44 @@ spec fn Transfer.lists(self, number: Int) -> Bool {
 
 // Reads a request. Its text may be any bytes, and nothing in the result points into it.
 export fn read_request(plan: Plan, terms: Terms, text: [u8]) -> Transfer fails Refusal {
+  // These claims are the library's promises. What's in a `by` block is only a step in a proof.
   claim never panics
   claim terminates
 
-  // There's an entry for each item in the text, and for each ending after a slash.
+  // The ranges and the blocks have just the numbers that were listed, each of them once.
   claim if succeeds {
-    requests.check_terms(plan, terms) returns checked
-      and requests.read_entries(plan, terms, checked, text) returns read
-      and read == result.entries
+    every number: Int {
+      numbers.any_has(result.ranges, number) == result.lists(number)
+        and blocks.covers(result.blocks, number) == result.lists(number)
+    }
   }
 
-  claim if requests.check_terms(plan, terms) returns checked {
-    if requests.read_entries(plan, terms, checked, text) succeeds { succeeds }
+  claim if succeeds {
+    numbers.are_apart(result.ranges) and blocks.are_ascending(result.blocks)
   }
 
-  // Each has the numbers that are written there, and its extension is kept apart from them.
-  spec parts = requests.parts_at(text, find_items(text))
+  // Each part of each item has its entry, with the numbers that are written there. An extension is
+  // kept apart from them.
   claim if succeeds {
-    result.entries.size == parts.size
-      and every at, entry in result.entries { entry.is_as_written(plan, terms, text, parts[at]) }
+    requests.are_as_written(result.entries, plan, terms, text, find_items(text))
   }
 
   // A shorthand range never rolls over. If it ends below its start, the request is refused.
+  spec parts = requests.parts_at(text, find_items(text))
   claim if succeeds {
     every at, entry in result.entries {
       if parts[at].index == 0 {
         meaning.never_rolls_over(plan, terms, parts[at].bytes_in(text), entry.range)
       }
     }
+  } by {
+    meaning.range_never_rolls_over(plan, terms, parts[at].bytes_in(text), entry.range)
   }
 
   claim every place in find_items(text) {
     if meaning.has_falling_shorthand(plan, terms, place.bytes_in(text).parts('/')[0]) { fails }
+  } by {
+    meaning.falling_shorthand_is_refused(plan, terms, place.bytes_in(text))
   }
 
   // No end, shorthand or not, changes a digit that it doesn't write.
@@ -78,6 +84,8 @@ export fn read_request(plan: Plan, terms: Terms, text: [u8]) -> Transfer fails R
         meaning.keeps_unwritten_digits(parts[at].bytes_in(text), entry.range)
       }
     }
+  } by {
+    meaning.range_keeps_unwritten_digits(plan, terms, parts[at].bytes_in(text), entry.range)
   }
 
   // An ending adds just the one number that it names, and changes four digits at most.
@@ -92,11 +100,17 @@ export fn read_request(plan: Plan, terms: Terms, text: [u8]) -> Transfer fails R
           )
       }
     }
+  } by {
+    requests.ending_follows_its_part(text, find_items(text), at)
+    previous = result.entries[at - 1].range.last
+    meaning.ending_adds_its_number(plan, terms, previous, parts[at].bytes_in(text), entry.range)
   }
 
   // Nothing that follows an extension's mark is read as an ending.
   claim every place in find_items(text) {
     if meaning.extension_text(place.bytes_in(text)).has('/') { fails }
+  } by {
+    meaning.slash_after_extension_is_refused(plan, terms, place.bytes_in(text))
   }
 
   // A request is accepted just if all of it is good.
@@ -130,18 +144,6 @@ export fn read_request(plan: Plan, terms: Terms, text: [u8]) -> Transfer fails R
 
   claim if fails :bad_holding(index) {
     terms.holdings is some(given) and holdings.is_first_bad(plan, given, index)
-  }
-
-  // The ranges and the blocks have just the numbers that were listed, each of them once.
-  claim if succeeds {
-    every number: Int {
-      numbers.any_has(result.ranges, number) == result.lists(number)
-        and blocks.covers(result.blocks, number) == result.lists(number)
-    }
-  }
-
-  claim if succeeds {
-    numbers.are_apart(result.ranges) and blocks.are_ascending(result.blocks)
   }
 
   // No fewer blocks would do.

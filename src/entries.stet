@@ -1,8 +1,6 @@
 // Reads one entry of a request, which is the numbers that one part of an item stands for. The first
 // part is a number or a range, and each later one is an ending.
 
-part proofs/shorthand
-
 import ./blocks { FreeDigits, block_size }
 import ./digits { are_digits, number_of }
 import ./holdings { Holding, NotHeld }
@@ -113,19 +111,6 @@ pub fn read_first_part(plan: Plan, terms: Terms, part: [u8]) -> Listing fails Re
 
   claim if succeeds { is_transferable(plan, terms, result.service, result.range) }
 
-  // A shorthand range never rolls over, and is refused if it would have to.
-  claim if succeeds { meaning.never_rolls_over(plan, terms, part, result.range) }
-  claim if meaning.has_falling_shorthand(plan, terms, part) { fails }
-
-  // No end, shorthand or not, changes a digit that it doesn't write.
-  claim if succeeds { meaning.keeps_unwritten_digits(part, result.range) }
-
-  // The numbers are those of the text in front of the extension, whatever the extension is.
-  claim if succeeds {
-    read_range(plan, terms, syntax.before_extension(part)) returns (range, _)
-      and range == result.range
-  }
-
   // Digits that were written apart are never run together, unless they line up.
   claim if succeeds {
     not has_misgrouped_end(plan, terms, syntax.before_extension(part))
@@ -146,7 +131,6 @@ pub fn read_first_part(plan: Plan, terms: Terms, part: [u8]) -> Listing fails Re
   if not extension.is_empty() and range.size() > 1 { fail :extension_on_range }
   if not terms.services.has(service) { fail :service_not_allowed(service) }
   if plan.first_outside(service, range) is some(number) { fail :leaves_service(number) }
-  proof meaning.good_range_keeps_unwritten_digits(plan, terms, part, range, service)
   Listing { range, service, extension }
 }
 
@@ -162,16 +146,6 @@ fn read_range(plan: Plan, terms: Terms, text: [u8]) -> (Range, Service) fails Re
       and result.1 == written.service
   } else {
     fails
-  }
-
-  claim if succeeds and meaning.shorthand_in(plan, terms, text) is some(shorthand) {
-    result.0.last % pow10(shorthand.size) == value_of_digits(shorthand, 10)
-      and value_of_digits(shorthand, 10) >= result.0.first % pow10(shorthand.size)
-      and every number: Int {
-        if result.0.has(number) {
-          number / pow10(shorthand.size) == result.0.first / pow10(shorthand.size)
-        }
-      }
   }
 
   claim (fails :ends_below_start) == (ends is some(written) and written.last < written.first)
@@ -190,7 +164,7 @@ fn read_range(plan: Plan, terms: Terms, text: [u8]) -> (Range, Service) fails Re
   if is_shorthand(end, series) {
     prove meaning.shorthand_in(plan, terms, text) == end.digits.bytes
     if not lines_up(end, span.start, series) { fail :misgrouped_end }
-    proof writing_over_last_digits(start?.digits else [], end.digits)
+    proof meaning.writing_over_last_digits(start?.digits else [], end.digits)
     count = FreeDigits.of(end.digits.size) else panic("a pattern has at most 14 digits")
     shorthand = end.digits.parse_digits(10) else panic("an end has only digits")
     if shorthand >= block_size(count) { panic("an end is below 10 to the power of its size") }
@@ -256,7 +230,6 @@ fn read_ending(plan: Plan, terms: Terms, previous: Number, text: [u8]) -> Listin
   }
 
   claim if succeeds { is_transferable(plan, terms, result.service, result.range) }
-  claim if succeeds { meaning.adds_just_its_number(previous, text, result.range) }
   claim (fails :ending_below_previous) == meaning.is_falling_ending(plan, previous, text)
   claim never fails :not_held(_)
   claim never panics

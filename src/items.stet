@@ -42,10 +42,10 @@ pub spec fn is_true_of_first_bad_part(
   }
 }
 
-spec fn is_read_from(listing: Listing, plan: Plan, terms: Terms, parts: [[u8]], at: Int) -> Bool {
+spec fn is_as_written(listing: Listing, plan: Plan, terms: Terms, parts: [[u8]], at: Int) -> Bool {
   meaning.is_written_in_part(
     plan, terms, parts, at, listing.range, listing.service, listing.extension,
-  ) and is_transferable(plan, terms, listing.service, listing.range)
+  )
 }
 
 // Fills `listings` with one for each part of an item, or fails with the reason of the first bad
@@ -58,10 +58,17 @@ pub fn read_item(plan: Plan, terms: Terms, held: Held?, text: [u8], edit listing
   claim succeeds == meaning.is_acceptable(plan, terms, text)
   claim if succeeds {
     listings.size == parts.size
-      and every at, listing in listings { is_read_from(listing, plan, terms, parts, at) }
+      and every at, listing in listings { is_as_written(listing, plan, terms, parts, at) }
   }
 
-  // The first part is read as it would be alone.
+  claim if succeeds {
+    every listing in listings { is_transferable(plan, terms, listing.service, listing.range) }
+  }
+
+  claim if fails reason { is_true_of_first_bad_part(reason, plan, terms, text) }
+
+  // The first part is read as it would be alone, so the rules on endings never affect an item with
+  // no slash.
   claim if succeeds {
     read_first_part(plan, terms, parts[0]) returns first and listings[0] == first
   }
@@ -72,60 +79,36 @@ pub fn read_item(plan: Plan, terms: Terms, held: Held?, text: [u8], edit listing
     read_first_part(plan, terms, text) returns only and listings == [only]
   }
 
-  claim if succeeds {
-    meaning.never_rolls_over(plan, terms, parts[0], listings[0].range)
-      and meaning.keeps_unwritten_digits(parts[0], listings[0].range)
-  }
-
-  claim if meaning.has_falling_shorthand(plan, terms, parts[0]) { fails }
-
-  // Nothing that follows an extension's mark is read as an ending.
-  claim if meaning.extension_text(text).has('/') { fails }
-
-  claim if succeeds {
-    every at in 1..parts.size {
-      meaning.adds_just_its_number(listings[at - 1].range.last, parts[at], listings[at].range)
-    }
-  }
-
-  claim if fails reason { is_true_of_first_bad_part(reason, plan, terms, text) }
   claim never panics
   claim terminates
 
-  proof meaning.slash_after_extension(plan, terms, text)
   listings.clear()
   for part in text.split('/') {
     invariant listings.size <= parts.size and _rest.remaining() == parts[listings.size..]
     invariant every at, listing in listings {
-      is_read_from(listing, plan, terms, parts, at)
+      is_as_written(listing, plan, terms, parts, at)
         and meaning.is_acceptable_part(plan, terms, parts, at)
+    }
+
+    invariant every listing in listings {
+      is_transferable(plan, terms, listing.service, listing.range)
     }
 
     invariant if listings.size > 0 {
       read_first_part(plan, terms, parts[0]) returns first and listings[0] == first
     }
 
-    invariant if listings.size > 0 {
-      meaning.never_rolls_over(plan, terms, parts[0], listings[0].range)
-        and meaning.keeps_unwritten_digits(parts[0], listings[0].range)
-        and not meaning.has_falling_shorthand(plan, terms, parts[0])
-    }
-
-    invariant every at in 1..listings.size {
-      meaning.adds_just_its_number(listings[at - 1].range.last, parts[at], listings[at].range)
-    }
-
     spec at = listings.size
     prove at < parts.size and part == parts[at]
     prove if listings.last() is some(previous) {
-      is_read_from(previous, plan, terms, parts, at - 1)
+      is_as_written(previous, plan, terms, parts, at - 1)
         and previous.extension.is_empty() == (meaning.extension_text(parts[0]).size == 0)
     }
 
     prove meaning.is_first_bad_part(plan, terms, parts, at)
       == not meaning.is_acceptable_part(plan, terms, parts, at)
     listing = read_entry(plan, terms, listings.last(), part)
-    prove is_read_from(listing, plan, terms, parts, at)
+    prove is_as_written(listing, plan, terms, parts, at)
     lacking = held?.lacks(listing.range)
     prove (lacking is none) == meaning.is_acceptable_part(plan, terms, parts, at)
     if lacking is some(missing) { fail :not_held(missing) }

@@ -1,7 +1,7 @@
 // What an item means, in terms of its text and the plan's patterns. This is for claims alone. It
 // calls none of the code that reads an item, so that a slip there can't change it too.
 
-part proofs/slashes, proofs/unwritten
+part proofs/shorthand, proofs/slashes, proofs/unwritten
 
 import ./digits { are_digits }
 import ./entries { Terms }
@@ -68,8 +68,10 @@ pub spec fn has_falling_shorthand(plan: Plan, terms: Terms, part: [u8]) -> Bool 
 // The ends of a range as they were written, in either order, and the service of the first.
 pub spec data Ends { first: Int, last: Int, service: Service }
 
+spec fn Ends.bound(self, range: Range) -> Bool { range.first == @first and range.last == @last }
+
 pub spec fn Ends.are_those_of(self, range: Range, service: Service) -> Bool {
-  range.first == @first and range.last == @last and service == @service
+  @bound(range) and service == @service
 }
 
 // The text is a first part without its extension. A single number is both ends.

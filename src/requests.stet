@@ -1,7 +1,9 @@
 // Reads all of a request's entries, or says which are wrong.
 
+part proofs/parts
+
 import ./digits { are_digits, is_digits }
-import ./entries { Listing, Reason, Terms, is_transferable, read_first_part }
+import ./entries { Listing, Reason, Terms, is_transferable }
 import ./holdings { Held }
 import ./items { is_from_terms, read_item }
 import ./meaning
@@ -40,6 +42,19 @@ pub spec fn Entry.is_as_written(self, plan: Plan, terms: Terms, text: [u8], part
   parts = part.place.bytes_in(text).parts('/')
   @place == part.place
     and meaning.is_written_in_part(plan, terms, parts, part.index, @range, @service, @extension)
+}
+
+// Nothing is skipped: each part of the items at these places has its entry, in the order written.
+pub spec fn are_as_written(
+  entries: [Entry],
+  plan: Plan,
+  terms: Terms,
+  text: [u8],
+  places: [Place],
+) -> Bool {
+  parts = parts_at(text, places)
+  entries.size == parts.size
+    and every at, entry in entries { entry.is_as_written(plan, terms, text, parts[at]) }
 }
 
 spec fn Entry.is_held(self, terms: Terms) -> Bool {
@@ -121,77 +136,19 @@ pub spec fn bad_places(plan: Plan, terms: Terms, text: [u8], places: [Place]) ->
   places.filter(place => not meaning.is_acceptable(plan, terms, place.bytes_in(text)))
 }
 
-// A range never rolls over or changes a digit that its end doesn't write, and an ending adds just
-// its own number.
-pub spec fn take_only_what_is_written(
-  entries: [Entry],
-  parts: [Part],
-  plan: Plan,
-  terms: Terms,
-  text: [u8],
-) -> Bool {
-  entries.size == parts.size and every at, entry in entries {
-    written = parts[at].bytes_in(text)
-    if parts[at].index == 0 {
-      meaning.never_rolls_over(plan, terms, written, entry.range)
-        and meaning.keeps_unwritten_digits(written, entry.range)
-    } else {
-      at > 0 and meaning.adds_just_its_number(entries[at - 1].range.last, written, entry.range)
-    }
-  }
-}
-
-// Accepting it would take a range to roll over, or an extension to become part of a number.
-spec fn has_doubtful_digits(plan: Plan, terms: Terms, item: [u8]) -> Bool {
-  meaning.has_falling_shorthand(plan, terms, item.parts('/')[0])
-    or meaning.extension_text(item).has('/')
-}
-
-spec fn are_read_from(
-  entries: [Entry],
-  parts: [Part],
-  plan: Plan,
-  terms: Terms,
-  text: [u8],
-) -> Bool {
-  take_only_what_is_written(entries, parts, plan, terms, text) and every at, entry in entries {
-    entry.is_as_written(plan, terms, text, parts[at])
-      and is_transferable(plan, terms, entry.service, entry.range)
-  }
-}
-
+// Returns the entries of all the request's items. Its claims are steps toward the promises that
+// `read_request` makes.
 pub fn read_entries(plan: Plan, terms: Terms, held: Held?, text: [u8]) -> List<Entry>
     fails Refusal {
   proved require has_good_area_code(plan, terms) and is_from_terms(held, terms)
 
-  // Nothing is skipped: each part has its entry, with the numbers that are written there.
-  spec parts = parts_at(text, find_items(text))
-  claim if succeeds { result.size == parts.size }
-  claim if succeeds {
-    every at, entry in result { entry.is_as_written(plan, terms, text, parts[at]) }
-  }
-
-  claim if succeeds {
-    every at, entry in result {
-      if parts[at].index == 0 {
-        read_first_part(plan, terms, parts[at].bytes_in(text)) returns listing
-          and listing.range == entry.range
-      }
-    }
-  }
-
+  claim if succeeds { are_as_written(result, plan, terms, text, find_items(text)) }
   claim if succeeds {
     every entry in result { is_transferable(plan, terms, entry.service, entry.range) }
   }
 
-  claim if succeeds { take_only_what_is_written(result, parts, plan, terms, text) }
-
   claim if succeeds {
     every entry in result { entry.is_held(terms) }
-  }
-
-  claim if succeeds {
-    every place in find_items(text) { not has_doubtful_digits(plan, terms, place.bytes_in(text)) }
   }
 
   // A request is refused just when something is wrong with it, and each bad item is pointed out.
@@ -213,25 +170,9 @@ pub fn read_entries(plan: Plan, terms: Terms, held: Held?, text: [u8]) -> List<E
 
   var accepted = List<Entry>(), problems = List<Problem>(), listings = List<Listing>()
   for at, place in found {
-    invariant if problems.is_empty() {
-      are_read_from(accepted, parts_at(text, found[..at]), plan, terms, text)
-    }
-
-    invariant if problems.is_empty() {
-      every index, entry in accepted {
-        part = parts_at(text, found[..at])[index]
-        if part.index == 0 {
-          read_first_part(plan, terms, part.bytes_in(text)) returns listing
-            and listing.range == entry.range
-        }
-      }
-    }
-
+    invariant if problems.is_empty() { are_as_written(accepted, plan, terms, text, found[..at]) }
+    invariant every entry in accepted { is_transferable(plan, terms, entry.service, entry.range) }
     invariant every entry in accepted { entry.is_held(terms) }
-    invariant if problems.is_empty() {
-      every done in found[..at] { not has_doubtful_digits(plan, terms, done.bytes_in(text)) }
-    }
-
     invariant problems.map(problem => problem.place) == bad_places(plan, terms, text, found[..at])
     invariant every problem in problems { problem.tells_of_first_bad_part(plan, terms, text) }
 

@@ -1,6 +1,21 @@
-// How the rules on slash lists bear on extensions, and on items with no slash.
+// What the rules on slash lists mean for endings, for extensions and for items with no slash.
 
 part of meaning
+
+pub proof fn ending_adds_its_number(
+  plan: Plan,
+  terms: Terms,
+  previous: Number,
+  part: [u8],
+  range: Range,
+) {
+  require plan.has(previous)
+  require good_ending(plan, terms, previous, part) is some(ends) and ends.bound(range)
+  claim adds_just_its_number(previous, part, range)
+
+  plans.number_has_its_series(plan, previous)
+  if named_digits(plan, previous, part) is some(named) { one_decimal(named) }
+}
 
 proof fn byte_is_in_a_part(item: [u8], at: Int) {
   require 0 <= at < item.size, item[at] != '/'
@@ -12,7 +27,7 @@ proof fn byte_is_in_a_part(item: [u8], at: Int) {
 }
 
 // The first part has no extension's mark if there's another part, and neither has an ending.
-pub proof fn slash_after_extension(plan: Plan, terms: Terms, item: [u8]) {
+pub proof fn slash_after_extension_is_refused(plan: Plan, terms: Terms, item: [u8]) {
   claim if extension_text(item).has('/') { not is_acceptable(plan, terms, item) }
 
   if extension_text(item).has('/') and is_acceptable(plan, terms, item) {

@@ -62,15 +62,9 @@ proof fn end_keeps_front(plan: Plan, terms: Terms, text: [u8], start: Dialed, la
   if sides_of(text).1 is some(end) { numbers_are_spelled_out(plan, terms, end) }
 }
 
-pub proof fn good_range_keeps_unwritten_digits(
-  plan: Plan,
-  terms: Terms,
-  part: [u8],
-  range: Range,
-  service: Service,
-) {
-  require are_digits(terms.area_code)
-  require is_good_first_part(plan, terms, part), asks_for(plan, terms, part, range, service)
+pub proof fn range_keeps_unwritten_digits(plan: Plan, terms: Terms, part: [u8], range: Range) {
+  require are_digits(terms.area_code), is_good_first_part(plan, terms, part)
+  require ends_in(plan, terms, numbers_text(part)) is some(ends) and ends.bound(range)
   claim keeps_unwritten_digits(part, range)
 
   text = numbers_text(part)
@@ -79,6 +73,6 @@ pub proof fn good_range_keeps_unwritten_digits(
     end_keeps_front(plan, terms, text, start, last)
     one_decimal(start.digits)
     one_decimal(last)
-    ends_are_as_long(plan, service, range.first, range.last)
+    ends_are_as_long(plan, start.series.service, range.first, range.last)
   }
 }

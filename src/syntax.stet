@@ -128,12 +128,9 @@ pub fn read_extension_digits(text: [u8]) -> Text? {
     invariant at <= 4 or not lower.starts_with("#")
 
     if lower.strip_prefix(word) is some(rest) {
-      digits = rest.trim()
-      proof trimming_keeps_digits(rest)
       prove lower == word.bytes + rest
       proof gap_in_front(word, rest)
-      prove if are_digits(digits) { digits_in(digits) == digits and is_utf8(digits) }
-      return if not digits.is_empty() and is_digits(digits) { try digits.utf8() } else { none }
+      return read_run(rest)
     }
   }
 
@@ -146,9 +143,16 @@ pub fn read_ending_digits(text: [u8]) -> Text? {
   claim if result is some(digits) { digits.size > 0 and digits == digits_in(text) }
 
   proof tidying_keeps_digits(text)
-  plain = tidy(text)
-  digits = plain.trim()
-  proof trimming_keeps_digits(plain)
+  read_run(tidy(text))
+}
+
+// Reads one run of digits, with nothing but blanks around it.
+fn read_run(text: [u8]) -> Text? {
+  claim (result is not none) == is_one_run(text.trim())
+  claim if result is some(digits) { digits.size > 0 and digits == digits_in(text) }
+
+  digits = text.trim()
+  proof trimming_keeps_digits(text)
   prove if are_digits(digits) { digits_in(digits) == digits and is_utf8(digits) }
   if not digits.is_empty() and is_digits(digits) { try digits.utf8() } else { none }
 }

@@ -32,9 +32,9 @@ pub table block_size(free_digits: FreeDigits) -> Number {
 
 claim every digits: FreeDigits { block_size(digits) == 10.pow(digits) }
 
-pub spec fn Block.first(self) -> Int { @prefix * block_size(@free_digits) }
-pub spec fn Block.last(self) -> Int { @first() + block_size(@free_digits) - 1 }
-pub spec fn Block.has(self, number: Int) -> Bool { @first() <= number <= @last() }
+spec fn Block.first(self) -> Int { @prefix * block_size(@free_digits) }
+spec fn Block.last(self) -> Int { @first() + block_size(@free_digits) - 1 }
+spec fn Block.has(self, number: Int) -> Bool { @first() <= number <= @last() }
 
 // That is the same as the way a switch matches a prefix, by dropping the digits that follow it.
 claim every block: Block {
@@ -54,7 +54,7 @@ pub spec fn are_ascending(blocks: [Block]) -> Bool {
   }
 }
 
-pub spec fn covers_exactly(blocks: [Block], set: NumberSet) -> Bool {
+spec fn covers_exactly(blocks: [Block], set: NumberSet) -> Bool {
   every number: Int { covers(blocks, number) == set.has(number) }
 }
 

@@ -9,13 +9,13 @@ import ./plans { Plan }
 // It may have any values, so that a bad record is refused and doesn't stop the call.
 pub data Holding { first: Int, last: Int }
 
-pub spec fn Holding.has(self, number: Int) -> Bool { @first <= number <= @last }
+spec fn Holding.has(self, number: Int) -> Bool { @first <= number <= @last }
 
 pub spec fn holds(holdings: [Holding], number: Int) -> Bool {
   any holding in holdings { holding.has(number) }
 }
 
-pub spec fn Holding.is_good(self, plan: Plan) -> Bool {
+spec fn Holding.is_good(self, plan: Plan) -> Bool {
   @first <= @last and every number: Int {
     if @has(number) { plan.has(number) }
   }
@@ -35,7 +35,7 @@ pub data BadHolding { index: Size }
 pub type Held { ranges: List<Range>, joined: CountedSet }
   claim every number: Int { @joined.set.has(number) == numbers.any_has(@ranges, number) }
 
-pub spec fn Held.has(self, number: Int) -> Bool { @joined.set.has(number) }
+spec fn Held.has(self, number: Int) -> Bool { @joined.set.has(number) }
 
 pub spec fn Held.is_from(self, holdings: [Holding]) -> Bool {
   (every number: Int { @has(number) == holds(holdings, number) })

@@ -181,7 +181,7 @@ pub spec fn from_abroad(plan: Plan, digits: [u8]) -> [u8]? {
 
 // An ending is written over the last digits of the number before its slash, if it has four digits
 // at most, and no more than that number's shorthand end may have.
-pub spec fn named_digits(plan: Plan, previous: Int, part: [u8]) -> [u8]? {
+spec fn named_digits(plan: Plan, previous: Int, part: [u8]) -> [u8]? {
   if previous < 0 or not syntax.is_ending(part) { return none }
   (before, ending) = (decimal(previous), digits_in(part))
   if ending.size > min(4, (try plan.series_of(before)).longest_shorthand()) { return none }

@@ -12,7 +12,7 @@ pub spec fn Overlap.is_real(self, ranges: [Range]) -> Bool {
     and @range.last == min(ranges[@earlier].last, ranges[@later].last)
 }
 
-pub spec fn reports(overlaps: [Overlap], number: Int) -> Bool {
+spec fn reports(overlaps: [Overlap], number: Int) -> Bool {
   any overlap in overlaps { overlap.range.has(number) }
 }
 

@@ -5,14 +5,14 @@
 // counted from 1.
 pub data Place { line: Size, column: Size, offset: Size, size: Size }
 
-pub spec fn Place.has(self, at: Int) -> Bool { @offset <= at < @offset + @size }
+spec fn Place.has(self, at: Int) -> Bool { @offset <= at < @offset + @size }
 
 pub spec fn Place.bytes_in(self, text: [u8]) -> [u8] {
   if @offset + @size <= text.size { text[@offset..@offset + @size] } else { [] }
 }
 
 // U+000C is a form feed, which comes between pages.
-pub fn is_separator(byte: u8) -> Bool {
+fn is_separator(byte: u8) -> Bool {
   claim result == "\n\r\u{c},;".has(byte)
 
   byte is '\n' | '\r' | '\u{c}' | ',' | ';'
@@ -26,7 +26,7 @@ fn ends_line(text: [u8], at: Int) -> Bool {
 }
 
 // Both bytes of a no-break space are blank, but neither is without the other.
-pub fn is_blank(text: [u8], at: Int) -> Bool {
+fn is_blank(text: [u8], at: Int) -> Bool {
   require 0 <= at < text.size
 
   claim result
@@ -41,14 +41,14 @@ pub fn is_blank(text: [u8], at: Int) -> Bool {
 }
 
 // Some editors begin a file with a byte order mark, which isn't part of its text.
-pub fn start_of_text(text: [u8]) -> Size {
+fn start_of_text(text: [u8]) -> Size {
   claim result == if appears_at(text, [0xef, 0xbb, 0xbf], 0) { 3 } else { 0 }
 
   if text.starts_with("\u{feff}") { 3 } else { 0 }
 }
 
 // Nothing but blanks and separators is left out, as far as `end`.
-pub spec fn take_in_all(places: [Place], text: [u8], start: Int, end: Int) -> Bool {
+spec fn take_in_all(places: [Place], text: [u8], start: Int, end: Int) -> Bool {
   every at, byte in text {
     if start <= at < end and not is_separator(byte) and not is_blank(text, at) {
       any place in places { place.has(at) }

@@ -20,7 +20,7 @@ pub data Dialing {
 pub data Allocation { series: Series, prefix: Text, national_length: Size, range: Range }
 
 // Its fields say just what its pattern does.
-pub spec fn Allocation.follows_pattern(self, country_code: [u8]) -> Bool {
+spec fn Allocation.follows_pattern(self, country_code: [u8]) -> Bool {
   @prefix == country_code + @series.leading()
     and @national_length == @series.symbols().size
     and every number: Int { @range.has(number) == @series.has(country_code, number) }
@@ -61,7 +61,7 @@ spec fn offers(allocations: [Allocation], service: Service, number: Int) -> Bool
   }
 }
 
-pub spec fn Plan.series(self) -> [Series] { @allocations.map(allocation => allocation.series) }
+spec fn Plan.series(self) -> [Series] { @allocations.map(allocation => allocation.series) }
 
 // The number fits the pattern of some series of this service.
 pub spec fn Plan.offers(self, service: Service, number: Int) -> Bool {

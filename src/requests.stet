@@ -38,7 +38,7 @@ pub spec fn Part.bytes_in(self, text: [u8]) -> [u8] {
 }
 
 // It has the part's place, and the numbers, service and extension that are written there.
-pub spec fn Entry.is_as_written(self, plan: Plan, terms: Terms, text: [u8], part: Part) -> Bool {
+spec fn Entry.is_as_written(self, plan: Plan, terms: Terms, text: [u8], part: Part) -> Bool {
   parts = part.place.bytes_in(text).parts('/')
   @place == part.place
     and meaning.is_written_in_part(plan, terms, parts, part.index, @range, @service, @extension)

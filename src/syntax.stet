@@ -98,7 +98,7 @@ spec fn is_one_run(text: [u8]) -> Bool { text.size > 0 and are_digits(text) }
 pub spec fn is_ending(text: [u8]) -> Bool { is_one_run(tidied(text).trim()) }
 
 // Every word for an extension begins with one of these, and no number or range contains one.
-pub fn begins_extension(byte: u8) -> Bool {
+fn begins_extension(byte: u8) -> Bool {
   claim result == "xXeE#".has(byte)
 
   byte is 'x' | 'X' | 'e' | 'E' | '#'

@@ -1,6 +1,6 @@
 import ./src/entries { Reason, sample_terms }
 import ./src/holdings { Holding, NotHeld, holding }
-import ./src/numbers { range }
+import ./src/numbers { Offset, between, is_in_any, range, ranges_from }
 import ./src/patterns { Service, series }
 import ./src/places { Place }
 import ./src/plans { Plan, dialing, sample_plan }
@@ -59,9 +59,10 @@ test "an overlap within one line names it once" {
   expect read("555 0100, 555 0100").text.ends_with("once:\n  +999 20 555 0100 (line 1)\n")
 }
 
+const first_555 = 999_20_555_0000
+
 // One entry, among the thousand numbers from 020 555 0000 on.
 data Wish { a: Offset, b: Offset, form: Form, is_shorthand: Bool }
-type Offset = Int where 0 <= it <= 999
 type Wishes = List<Wish> where not it.is_empty()
 
 table Form      | start: Str {
@@ -70,6 +71,8 @@ table Form      | start: Str {
   international | "+99920 5550"
   dialed_abroad | "00 999 (0)20 555 0"
 }
+
+fn Wish.range(self) -> Range { between(@a, @b, first_555) }
 
 fn Wish.text(self) -> Text {
   first = @form.start + min(@a, @b).zero_pad(3)
@@ -81,11 +84,10 @@ fn Wish.text(self) -> Text {
 test "a number matches one prefix if it was wished for, and otherwise none" (wishes: Wishes) {
   transfer = read(wishes.map(wish => wish.text()).join("\n"))
   prefixes = Set.of(transfer.blocks.map(block => Int(block.prefix)))
-  for offset in -1..=1000 {
-    number = 999_20_555_0000 + offset
-    is_wished = wishes.any(wish => min(wish.a, wish.b) <= offset <= max(wish.a, wish.b))
+  wished = wishes.map(wish => wish.range())
+  for number in first_555 - 1..=first_555 + 1000 {
     matches = List.filled_by(12, dropped => number / 10.pow(dropped)).count(p => prefixes.has(p))
-    expect matches == if is_wished { 1 } else { 0 }
+    expect matches == if is_in_any(wished, number) { 1 } else { 0 }
   }
 }
 
@@ -415,9 +417,7 @@ test "a block may span two services, if both were listed" {
 }
 
 // A holding among the numbers that begin with 020 555.
-fn in_555(first: Int, last: Int) -> Holding {
-  holding(999_20_555_0000 + first, 999_20_555_0000 + last)
-}
+fn in_555(first: Int, last: Int) -> Holding { holding(first_555 + first, first_555 + last) }
 
 const the_hundred = in_555(100, 199)
 
@@ -530,29 +530,24 @@ test "a holding may span series, or be of a service that can't be transferred" {
   }
 }
 
-fn any_spans(ends: [(Offset, Offset)], offset: Int) -> Bool {
-  ends.any(((a, b)) => min(a, b) <= offset <= max(a, b))
+fn numbers_in(listed: Range) -> List<Int> {
+  List.filled_by(listed.last - listed.first + 1, at => listed.first + at)
 }
 
-fn offsets_between(a: Offset, b: Offset) -> List<Int> {
-  List.filled_by((a - b).abs() + 1, at => min(a, b) + at)
-}
-
-fn holdings_of(ends: [(Offset, Offset)]) -> List<Holding> {
-  ends.map(((a, b)) => in_555(min(a, b), max(a, b)))
+fn holdings_of(ranges: [Range]) -> List<Holding> {
+  ranges.map(held => holding(held.first, held.last))
 }
 
 test "the entries that are refused are those found by trying each number" (
   wishes: Wishes,
-  held: List<(Offset, Offset)>,
+  ends: List<(Offset, Offset)>,
 ) {
+  held = ranges_from(first_555, ends)
   var expected = ""
   for at, wish in wishes {
-    missing = offsets_between(wish.a, wish.b).filter(offset => not any_spans(held, offset))
+    missing = numbers_in(wish.range()).filter(number => not is_in_any(held, number))
     lowest = missing.first() else continue
-    expected.add(
-      "line {at + 1}, column 1: the customer doesn't hold +999205550{lowest.zero_pad(3)}"
-    )
+    expected.add("line {at + 1}, column 1: the customer doesn't hold +{lowest}")
     expected.add(if missing.size == 1 { "\n" } else { " and {missing.size - 1} more\n" })
   }
 
@@ -565,18 +560,17 @@ test "what's left behind is what's found by trying each number" (
   others: List<(Offset, Offset)>,
 ) {
   // Each wish is held too, so that the request is accepted.
-  wished = wishes.map(wish => (wish.a, wish.b))
-  held = others + wished
+  wished = wishes.map(wish => wish.range())
+  held = ranges_from(first_555, others) + wished
   request = wishes.map(wish => wish.text()).join("\n")
   remainder = remainder_of(holdings_of(held), request)
 
-  left = offsets_between(0, 999)
-    .filter(offset => any_spans(held, offset) and not any_spans(wished, offset))
-    .map(offset => 999_20_555_0000 + offset)
+  left = numbers_in(between(0, 999, first_555))
+    .filter(number => is_in_any(held, number) and not is_in_any(wished, number))
   expect remainder.ranges == NumberSet.of(left.map(number => range(number, number))).ranges
   expect remainder.blocks == blocks.plain_cover(Set.of(left), 999_20_555_0, 3)
   expect remainder.transferred_counts
-    == held.map(((a, b)) => offsets_between(a, b).count(offset => any_spans(wished, offset)))
+    == held.map(listed => numbers_in(listed).count(number => is_in_any(wished, number)))
 }
 
 test "the text ends with the ranges and the blocks that are left behind" {
@@ -656,7 +650,7 @@ test "what's left behind isn't divided by service" {
     """
 }
 
-fn only_555(offset: Int) -> Range { range(999_20_555_0000 + offset, 999_20_555_0000 + offset) }
+fn only_555(offset: Int) -> Range { range(first_555 + offset, first_555 + offset) }
 
 fn ranges_of(transfer: Transfer) -> List<Range> { transfer.entries.map(entry => entry.range) }
 
@@ -815,7 +809,7 @@ test "a list gives what its numbers would if they were written in full" (
   expect listed.text == expected.text
 
   // Written in full, each number that isn't held has a line of its own.
-  given = holdings_of(held + [(wish.a, wish.b)])
+  given = holdings_of(ranges_from(first_555, held) + [wish.range()])
   if explanation_against(given, in_full) is some(lines) {
     expect reason_against(given, list)?.explain() == lines.lines()[0].cut_text(": ").1
   } else {

@@ -1,4 +1,4 @@
-import ./numbers { range }
+import ./numbers { Offset, range, ranges_from }
 
 fn cover_of(first: Number, last: Number) -> List<(Int, Int)> {
   cover(NumberSet.of([range(first, last)]))
@@ -39,10 +39,8 @@ pub fn plain_cover(wanted: Set<Int>, prefix: Int, free_digits: Int) -> List<Bloc
   blocks
 }
 
-type Offset = Int where 0 <= it <= 999
-
 test "the blocks are those of a search through all prefixes" (ends: List<(Offset, Offset)>) {
-  ranges = ends.map(((a, b)) => range(5000 + min(a, b), 5000 + max(a, b)))
+  ranges = ranges_from(5000, ends)
   var wanted = Set<Int>()
   for listed in ranges {
     for number in listed.first..=listed.last { wanted.add(number) }

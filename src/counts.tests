@@ -1,14 +1,11 @@
-import ./numbers { range }
-
-type Small = Int where 1 <= it <= 40
+import ./numbers { Small, between, is_in_any, range, ranges_between }
 
 test "a count is that of trying each number" (ends: List<(Small, Small)>, a: Small, b: Small) {
-  ranges = ends.map(((x, y)) => range(min(x, y), max(x, y)))
-  asked = range(min(a, b), max(a, b))
+  (ranges, asked) = (ranges_between(ends), between(a, b))
 
   var count = 0
   for number in asked.first..=asked.last {
-    if ranges.any(listed => listed.first <= number <= listed.last) { count += 1 }
+    if is_in_any(ranges, number) { count += 1 }
   }
 
   expect CountedSet.of(NumberSet.of(ranges)).count_in(asked) == count

@@ -1,4 +1,4 @@
-import ./numbers { range }
+import ./numbers { Small, range, ranges_between }
 
 fn overlap(earlier: Size, later: Size, first: Int, last: Int) -> Overlap {
   Overlap { earlier, later, range: range(first, last) }
@@ -12,10 +12,8 @@ test find_overlaps {
   [range(50, 59), range(10, 99), range(20, 29)] => [overlap(1, 2, 20, 29), overlap(0, 1, 50, 59)]
 }
 
-type Small = Int where 1 <= it <= 40
-
 test "an entry is named just if it shares a number" (ends: List<(Small, Small)>) {
-  ranges = ends.map(((a, b)) => range(min(a, b), max(a, b)))
+  ranges = ranges_between(ends)
   overlaps = find_overlaps(ranges)
   expect overlaps.map(found => found.range.first).is_sorted()
 

@@ -30,12 +30,12 @@ test shown {
 
 expect read_span([0xff, '1']) is none
 
-fn groups_in(text: [u8]) -> (List<Size>, List<Size>)? {
+fn group_sizes_of_ends(text: [u8]) -> (List<Size>, List<Size>)? {
   span = try read_span(text)
   (span.start.group_sizes(), (try span.end).group_sizes())
 }
 
-test groups_in {
+test group_sizes_of_ends {
   "+999205550100-49"                 => ([12], [2])
   "020 555 0100 to 555 014"          => ([3, 3, 4], [3, 3])
   "+999 (0)20 555.0100 - (555) 0149" => ([3, 1, 2, 3, 4], [3, 4])

@@ -12,10 +12,22 @@ const sample_request = """
   0800 123 456; 00999 71 000 0009 \u{2013} 071 000 0019
   """
 
-fn read(text: Str) -> Transfer { read_request(sample_plan(), sample_terms(), text) }
+fn read(text: Str, terms: Terms = sample_terms(), plan: Plan = sample_plan()) -> Transfer {
+  read_request(plan, terms, text)
+}
+
+// The words of the refusal, or none if the request is accepted.
+fn explanation(text: Str, terms: Terms = sample_terms(), plan: Plan = sample_plan()) -> Text? {
+  _ = read(text, terms, plan) catch refusal { return refusal.explain() }
+  none
+}
+
+fn in_area(area_code: Str) -> Terms { Terms { ..sample_terms(), area_code } }
+
+fn with_holdings(given: [Holding]) -> Terms { Terms { ..sample_terms(), holdings: given } }
 
 test "a request becomes ranges, blocks and overlaps" {
-  transfer = read_request(sample_plan(), sample_terms(), sample_request)
+  transfer = read(sample_request)
   expect transfer.entries.map(entry => entry.extension) == ["", "", "7", "", ""]
   expect transfer.entries.map(entry => entry.service)
     == [:geographic, :geographic, :geographic, :toll_free, :mobile]
@@ -134,7 +146,7 @@ test "the text lists every service under its own name, and each extension" {
     Service.all.map(service => series("{Int(service) + 1}x", service)),
   )
   terms = Terms { area_code: "", services: copy Service.all }
-  expect read_request(plan, terms, "070 x1, 060, 050, 040\n030, 020 #02, 019, 010").text == """
+  expect read("070 x1, 060, 050, 040\n030, 020 #02, 019, 010", terms, plan).text == """
     2 geographic numbers:
       +9 10
       +9 19
@@ -171,11 +183,6 @@ test "one bad entry refuses the request, and each is pointed out" {
     Problem { place: Place { line: 2, column: 1, offset: 9, size: 11 }, reason: :ends_below_start },
     Problem { place: Place { line: 3, column: 3, offset: 33, size: 7 }, reason: :unreadable },
   ])
-}
-
-fn explanation(text: Str) -> Text? {
-  _ = read(text) catch refusal { return refusal.explain() }
-  none
 }
 
 test "a refusal says where each problem is, and what it is" {
@@ -261,8 +268,7 @@ test "an end with no area code doesn't take a range into the customer's area" {
     ("209 xx xxxx", "0209 55 0100 to 555 0149"),
   )
   plan = Plan.new(dialing("999", "0", "00"), [series(pattern), series("21 xxx xxxx")])
-  terms = Terms { ..sample_terms(), area_code: "21" }
-  expect read_request(plan, terms, entry) fails Refusal.bad_entries([
+  expect read(entry, in_area("21"), plan) fails Refusal.bad_entries([
     Problem { reason: :needs_area_code, .. },
   ])
 }
@@ -270,8 +276,7 @@ test "an end with no area code doesn't take a range into the customer's area" {
 test "a range that starts in the customer's area may end in a local number" {
   plan = Plan.new(dialing("999", "0", "00"), [series("208xxxxxx"), series("209xxxxxx")])
   entry = each("899 9990", "020 899 9990", "+999 20 899 9990") + " to 900 0009"
-  expect read_request(plan, sample_terms(), entry).ranges
-    == [range(999_20_899_9990, 999_20_900_0009)]
+  expect read(entry, plan: plan).ranges == [range(999_20_899_9990, 999_20_900_0009)]
 }
 
 test "a request has to list something" { expect read(each("", " \n,")) fails Refusal.no_entries }
@@ -374,34 +379,25 @@ test "an extension that's set apart isn't taken for a number" {
 }
 
 test "an area code is digits, in a plan that has local numbers" {
-  expect read_request(
-    sample_plan(),
-    Terms { ..sample_terms(), area_code: "2o" },
-    "555 0100",
-  ) fails Refusal.bad_area_code
+  expect read("555 0100", in_area("2o")) fails Refusal.bad_area_code
   closed = Plan.new(dialing("9", "", ""), [series("20 xxx")])
-  expect read_request(closed, sample_terms(), "20 123") fails Refusal.bad_area_code
-}
-
-fn read_in_area(area_code: Str, text: Str) -> Transfer {
-  read_request(sample_plan(), Terms { ..sample_terms(), area_code }, text)
+  expect read("20 123", plan: closed) fails Refusal.bad_area_code
 }
 
 test "an area code that begins no number is bad, whatever the request says" {
   area_code = each("020", "29", "2o", "34512345", "20" + "0".repeat(30))
   request = each("555 0100", "020 555 0100", "call us", "")
-  expect read_in_area(area_code, request) fails Refusal.bad_area_code
+  expect read(request, in_area(area_code)) fails Refusal.bad_area_code
 }
 
 test "an area code may begin a number of any service, or be empty" {
-  expect read_in_area("71", "234 5678").ranges == [range(999_71_234_5678, 999_71_234_5678)]
-  expect read_in_area(each("900", "", "3", "3451234"), "020 555 0100").ranges == [only_555(100)]
+  expect read("234 5678", in_area("71")).ranges == [range(999_71_234_5678, 999_71_234_5678)]
+  expect read("020 555 0100", in_area(each("900", "", "3", "3451234"))).ranges == [only_555(100)]
 }
 
 test "an area code may begin with the trunk prefix, if a number does" {
   plan = Plan.new(dialing("7", "8", "810"), [series("812 xxx xxxx")])
-  expect read_request(plan, Terms { ..sample_terms(), area_code: "812" }, "555 0100").ranges
-    == [range(7_812_555_0100, 7_812_555_0100)]
+  expect read("555 0100", in_area("812"), plan).ranges == [range(7_812_555_0100, 7_812_555_0100)]
 }
 
 test "a block may span two services, if both were listed" {
@@ -411,8 +407,7 @@ test "a block may span two services, if both were listed" {
       series("5{digit}xx", if digit < 5 { :geographic } else { :mobile })
     }),
   )
-  terms = Terms { ..sample_terms(), area_code: "" }
-  transfer = read_request(plan, terms, "05000-05499, 05500-05999")
+  transfer = read("05000-05499, 05500-05999", in_area(""), plan)
   expect transfer.blocks == [Block { prefix: 95, free_digits: 3 }]
 }
 
@@ -421,31 +416,22 @@ fn in_555(first: Int, last: Int) -> Holding { holding(first_555 + first, first_5
 
 const the_hundred = in_555(100, 199)
 
-fn read_against(given: [Holding], text: Str) -> Transfer {
-  read_request(sample_plan(), Terms { ..sample_terms(), holdings: given }, text)
-}
-
-fn explanation_against(given: [Holding], text: Str) -> Text? {
-  _ = read_against(given, text) catch refusal { return refusal.explain() }
-  none
-}
-
 test "the first bad holding refuses any request" {
   bad = each(in_555(300, 299), holding(999_21_999_9990, 999_22_000_0000), holding(0, 5))
   request = each("555 0100", "call us", "")
-  expect read_against([the_hundred, bad, bad], request) fails Refusal.bad_holding(1)
-  expect explanation_against([the_hundred, bad], request)
+  expect read(request, with_holdings([the_hundred, bad, bad])) fails Refusal.bad_holding(1)
+  expect explanation(request, with_holdings([the_hundred, bad]))
     == "holding 2 isn't a range of the plan's numbers\n"
 }
 
 test "a bad area code comes before a bad holding" {
   terms = Terms { ..sample_terms(), area_code: each("2o", "29"), holdings: [holding(0, 5)] }
-  expect read_request(sample_plan(), terms, "555 0100") fails Refusal.bad_area_code
+  expect read("555 0100", terms) fails Refusal.bad_area_code
 }
 
 test "an entry that isn't held is listed with the other bad ones, unless it has another fault" {
   request = "020 555 0100 to 020 556 0149\n020 555 0195-05\n0900 123 456\n555 0200 x1"
-  expect explanation_against([the_hundred], request) == """
+  expect explanation(request, with_holdings([the_hundred])) == """
     line 1, column 1: the customer doesn't hold +999205550200 and 9949 more
     line 2, column 1: the range ends below its start
     line 3, column 1: this transfer can't include premium-rate numbers
@@ -456,26 +442,26 @@ test "an entry that isn't held is listed with the other bad ones, unless it has 
 
 test "the numbers that aren't held are counted in every gap between holdings" {
   given = [in_555(100, 149), in_555(151, 197), in_555(199, 199)]
-  expect read_against(given, "555 0100-99") fails Refusal.bad_entries([
+  expect read("555 0100-99", with_holdings(given)) fails Refusal.bad_entries([
     Problem { reason: :not_held(NotHeld { lowest: 999_20_555_0150, count: 2 }), .. },
   ])
-  expect explanation_against(given, "555 0100-99")
+  expect explanation("555 0100-99", with_holdings(given))
     == "line 1, column 1: the customer doesn't hold +999205550150 and 1 more\n"
 }
 
 test "an empty list holds nothing, and with no list nothing is checked" {
-  expect explanation_against([], "555 0100")
+  expect explanation("555 0100", with_holdings([]))
     == "line 1, column 1: the customer doesn't hold +999205550100\n"
   expect read("555 0100").text
     == "1 geographic number:\n  +999 20 555 0100\n1 prefix block:\n  +999 20 555 0100\n"
 }
 
 test "a request with good holdings still has to list something" {
-  expect read_against([the_hundred], "") fails Refusal.no_entries
+  expect read("", with_holdings([the_hundred])) fails Refusal.no_entries
 }
 
 fn remainder_of(given: [Holding], text: Str) -> Remainder {
-  read_against(given, text).remainder else panic("the holdings were given")
+  read(text, with_holdings(given)).remainder else panic("the holdings were given")
 }
 
 fn block(prefix: Int, free_digits: Int) -> Block { Block { prefix, free_digits } }
@@ -508,7 +494,7 @@ test "a number with an extension takes just itself out of a holding" {
 const the_hundred_in_parts = [in_555(150, 199), in_555(100, 149), in_555(140, 159)]
 
 test "an entry may draw on several holdings, and a number counts once in each" {
-  transfer = read_against(the_hundred_in_parts, "555 0100-99, 555 0120")
+  transfer = read("555 0100-99, 555 0120", with_holdings(the_hundred_in_parts))
   expect transfer.blocks == [block(999_20_555_01, 2)]
   expect transfer.overlaps
     == [Overlap { earlier: 0, later: 1, range: range(999_20_555_0120, 999_20_555_0120) }]
@@ -552,7 +538,7 @@ test "the entries that are refused are those found by trying each number" (
   }
 
   request = wishes.map(wish => wish.text()).join("\n")
-  expect (explanation_against(holdings_of(held), request) else "") == expected
+  expect (explanation(request, with_holdings(holdings_of(held))) else "") == expected
 }
 
 test "what's left behind is what's found by trying each number" (
@@ -574,7 +560,7 @@ test "what's left behind is what's found by trying each number" (
 }
 
 test "the text ends with the ranges and the blocks that are left behind" {
-  expect read_against([the_hundred], "020 555 0100-49").text == """
+  expect read("020 555 0100-49", with_holdings([the_hundred])).text == """
     50 geographic numbers:
       +999 20 555 0100 to +999 20 555 0149
     5 prefix blocks:
@@ -597,7 +583,7 @@ test "the text ends with the ranges and the blocks that are left behind" {
 
 // What holdings add to the text that the request has without them.
 fn added_text(given: [Holding], request: Str) -> Text? {
-  read_against(given, request).text.strip_prefix(read(request).text)
+  read(request, with_holdings(given)).text.strip_prefix(read(request).text)
 }
 
 test "what's left behind follows the extensions" {
@@ -715,9 +701,9 @@ test "the numbers between a list's parts are left behind" {
 }
 
 test "only a list's first part that isn't held is pointed out" {
-  expect explanation_against([the_hundred], "555 0198/99/200/201")
+  expect explanation("555 0198/99/200/201", with_holdings([the_hundred]))
     == "line 1, column 1: the customer doesn't hold +999205550200\n"
-  expect explanation_against([the_hundred], "555 0198-201/5")
+  expect explanation("555 0198-201/5", with_holdings([the_hundred]))
     == "line 1, column 1: the customer doesn't hold +999205550200 and 1 more\n"
 }
 
@@ -760,7 +746,7 @@ test "what follows an extension and a slash never becomes part of a number" {
 }
 
 fn reason_against(given: [Holding], text: Str) -> Reason? {
-  _ = read_against(given, text) catch :bad_entries([problem]) { return problem.reason }
+  _ = read(text, with_holdings(given)) catch :bad_entries([problem]) { return problem.reason }
   none
 }
 
@@ -810,10 +796,10 @@ test "a list gives what its numbers would if they were written in full" (
 
   // Written in full, each number that isn't held has a line of its own.
   given = holdings_of(ranges_from(first_555, held) + [wish.range()])
-  if explanation_against(given, in_full) is some(lines) {
+  if explanation(in_full, with_holdings(given)) is some(lines) {
     expect reason_against(given, list)?.explain() == lines.lines()[0].cut_text(": ").1
   } else {
-    expect read_against(given, list).text == read_against(given, in_full).text
+    expect read(list, with_holdings(given)).text == read(in_full, with_holdings(given)).text
   }
 }
 
@@ -832,12 +818,11 @@ test "any digits of the right count are a local number" {
 test "a pattern with no spaces lets a slip reach other areas" {
   slip = "020 555 0100-55500149"
   grouped = Plan.new(dialing("999", "0", "00"), [series("2x xxx xxxx")])
-  expect read_request(grouped, sample_terms(), slip) fails refusal
-    and refusal.explain()
-      == "line 1, column 1: expected 9 digits from the area code on, and found 10\n"
+  expect explanation(slip, plan: grouped)
+    == "line 1, column 1: expected 9 digits from the area code on, and found 10\n"
 
   ungrouped = Plan.new(dialing("999", "0", "00"), [series("2xxxxxxxx")])
-  transfer = read_request(ungrouped, sample_terms(), slip)
+  transfer = read(slip, plan: ungrouped)
   expect transfer.ranges == [range(999_20_555_0100, 999_25_550_0149)]
   expect transfer.text.starts_with("49,950,050 geographic numbers:\n")
 }
@@ -845,8 +830,7 @@ test "a pattern with no spaces lets a slip reach other areas" {
 test "numbers of different lengths never share a block" {
   shorter = List.filled_by(9, digit => series("34{digit} xxxx"))
   plan = Plan.new(dialing("999", "0", "00"), shorter + [series("349 xxxxx")])
-  terms = Terms { ..sample_terms(), area_code: "" }
-  transfer = read_request(plan, terms, "0340 0000 to 0348 9999, 0349 00000-99999")
+  transfer = read("0340 0000 to 0348 9999, 0349 00000-99999", in_area(""), plan)
   expect transfer.text.starts_with("190,000 geographic numbers:\n")
   expect transfer.blocks == block_run(999_340, 999_348, 4) + [block(999_349, 5)]
 }

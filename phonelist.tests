@@ -1,30 +1,12 @@
-import ./src/entries { Reason, sample_terms }
-import ./src/holdings { Holding, NotHeld, holding }
-import ./src/numbers { Offset, between, is_in_any, range, ranges_from }
+import ./src/numbers { Offset, is_in_any, range }
 import ./src/patterns { Service, series }
 import ./src/places { Place }
-import ./src/plans { Plan, dialing, sample_plan }
+import ./src/plans { dialing }
 import ./src/requests { Problem }
-
-const sample_request = """
-  020 555 0150-99, 555 0100-49
-  +999 (0)20 555 0120 ext. 7
-  0800 123 456; 00999 71 000 0009 \u{2013} 071 000 0019
-  """
-
-fn read(text: Str, terms: Terms = sample_terms(), plan: Plan = sample_plan()) -> Transfer {
-  read_request(plan, terms, text)
+import ./tests/helpers {
+  block, block_run, explanation, first_555, in_area, only_555, ranges_of, read, sample_request,
 }
-
-// The words of the refusal, or none if the request is accepted.
-fn explanation(text: Str, terms: Terms = sample_terms(), plan: Plan = sample_plan()) -> Text? {
-  _ = read(text, terms, plan) catch refusal { return refusal.explain() }
-  none
-}
-
-fn in_area(area_code: Str) -> Terms { Terms { ..sample_terms(), area_code } }
-
-fn with_holdings(given: [Holding]) -> Terms { Terms { ..sample_terms(), holdings: given } }
+import ./tests/wishes { Form, Wish, Wishes }
 
 test "a request becomes ranges, blocks and overlaps" {
   transfer = read(sample_request)
@@ -69,28 +51,6 @@ test "the text has the ranges by service, the blocks, the overlaps and the exten
 
 test "an overlap within one line names it once" {
   expect read("555 0100, 555 0100").text.ends_with("once:\n  +999 20 555 0100 (line 1)\n")
-}
-
-const first_555 = 999_20_555_0000
-
-// One entry, among the thousand numbers from 020 555 0000 on.
-data Wish { a: Offset, b: Offset, form: Form, is_shorthand: Bool }
-type Wishes = List<Wish> where not it.is_empty()
-
-table Form      | start: Str {
-  local         | "555 0"
-  national      | "(020) 555.0"
-  international | "+99920 5550"
-  dialed_abroad | "00 999 (0)20 555 0"
-}
-
-fn Wish.range(self) -> Range { between(@a, @b, first_555) }
-
-fn Wish.text(self) -> Text {
-  first = @form.start + min(@a, @b).zero_pad(3)
-  last = max(@a, @b).zero_pad(3)
-  if @a == @b { return first }
-  if @is_shorthand { "{first}-{last}" } else { "{first} to {@form.start}{last}" }
 }
 
 test "a number matches one prefix if it was wished for, and otherwise none" (wishes: Wishes) {
@@ -409,398 +369,6 @@ test "a block may span two services, if both were listed" {
   )
   transfer = read("05000-05499, 05500-05999", in_area(""), plan)
   expect transfer.blocks == [Block { prefix: 95, free_digits: 3 }]
-}
-
-// A holding among the numbers that begin with 020 555.
-fn in_555(first: Int, last: Int) -> Holding { holding(first_555 + first, first_555 + last) }
-
-const the_hundred = in_555(100, 199)
-
-test "the first bad holding refuses any request" {
-  bad = each(in_555(300, 299), holding(999_21_999_9990, 999_22_000_0000), holding(0, 5))
-  request = each("555 0100", "call us", "")
-  expect read(request, with_holdings([the_hundred, bad, bad])) fails Refusal.bad_holding(1)
-  expect explanation(request, with_holdings([the_hundred, bad]))
-    == "holding 2 isn't a range of the plan's numbers\n"
-}
-
-test "a bad area code comes before a bad holding" {
-  terms = Terms { ..sample_terms(), area_code: each("2o", "29"), holdings: [holding(0, 5)] }
-  expect read("555 0100", terms) fails Refusal.bad_area_code
-}
-
-test "an entry that isn't held is listed with the other bad ones, unless it has another fault" {
-  request = "020 555 0100 to 020 556 0149\n020 555 0195-05\n0900 123 456\n555 0200 x1"
-  expect explanation(request, with_holdings([the_hundred])) == """
-    line 1, column 1: the customer doesn't hold +999205550200 and 9949 more
-    line 2, column 1: the range ends below its start
-    line 3, column 1: this transfer can't include premium-rate numbers
-    line 4, column 1: the customer doesn't hold +999205550200
-
-    """
-}
-
-test "the numbers that aren't held are counted in every gap between holdings" {
-  given = [in_555(100, 149), in_555(151, 197), in_555(199, 199)]
-  expect read("555 0100-99", with_holdings(given)) fails Refusal.bad_entries([
-    Problem { reason: :not_held(NotHeld { lowest: 999_20_555_0150, count: 2 }), .. },
-  ])
-  expect explanation("555 0100-99", with_holdings(given))
-    == "line 1, column 1: the customer doesn't hold +999205550150 and 1 more\n"
-}
-
-test "an empty list holds nothing, and with no list nothing is checked" {
-  expect explanation("555 0100", with_holdings([]))
-    == "line 1, column 1: the customer doesn't hold +999205550100\n"
-  expect read("555 0100").text
-    == "1 geographic number:\n  +999 20 555 0100\n1 prefix block:\n  +999 20 555 0100\n"
-}
-
-test "a request with good holdings still has to list something" {
-  expect read("", with_holdings([the_hundred])) fails Refusal.no_entries
-}
-
-fn remainder_of(given: [Holding], text: Str) -> Remainder {
-  read(text, with_holdings(given)).remainder else panic("the holdings were given")
-}
-
-fn block(prefix: Int, free_digits: Int) -> Block { Block { prefix, free_digits } }
-
-// The blocks of one size, with each prefix from `first` to `last`.
-fn block_run(first: Int, last: Int, free_digits: Int) -> List<Block> {
-  List.filled_by(last - first + 1, at => block(first + at, free_digits))
-}
-
-expect read("555 0100").remainder is none
-
-test "half a holding leaves the other half" {
-  expect remainder_of([the_hundred], "020 555 0100-49") == Remainder {
-    ranges: [range(999_20_555_0150, 999_20_555_0199)],
-    blocks: block_run(999_20_555_015, 999_20_555_019, 1),
-    transferred_counts: [50],
-  }
-}
-
-test "a number with an extension takes just itself out of a holding" {
-  expect remainder_of([the_hundred], "555 0150 x7") == Remainder {
-    ranges: [range(999_20_555_0100, 999_20_555_0149), range(999_20_555_0151, 999_20_555_0199)],
-    blocks: block_run(999_20_555_010, 999_20_555_014, 1)
-      + block_run(999_20_555_0151, 999_20_555_0159, 0)
-      + block_run(999_20_555_016, 999_20_555_019, 1),
-    transferred_counts: [1],
-  }
-}
-
-const the_hundred_in_parts = [in_555(150, 199), in_555(100, 149), in_555(140, 159)]
-
-test "an entry may draw on several holdings, and a number counts once in each" {
-  transfer = read("555 0100-99, 555 0120", with_holdings(the_hundred_in_parts))
-  expect transfer.blocks == [block(999_20_555_01, 2)]
-  expect transfer.overlaps
-    == [Overlap { earlier: 0, later: 1, range: range(999_20_555_0120, 999_20_555_0120) }]
-  expect transfer.remainder
-    == Remainder { ranges: [], blocks: [], transferred_counts: [50, 50, 20] }
-}
-
-const two_areas_and_premium_rate = [
-  holding(999_20_999_9990, 999_21_000_0009),
-  holding(999_900_123_000, 999_900_123_999),
-]
-
-test "a holding may span series, or be of a service that can't be transferred" {
-  expect remainder_of(two_areas_and_premium_rate, "020 999 9990-94") == Remainder {
-    ranges: [range(999_20_999_9995, 999_21_000_0009), range(999_900_123_000, 999_900_123_999)],
-    blocks: block_run(999_20_999_9995, 999_20_999_9999, 0)
-      + [block(999_21_000_000, 1), block(999_900_123, 3)],
-    transferred_counts: [5, 0],
-  }
-}
-
-fn numbers_in(listed: Range) -> List<Int> {
-  List.filled_by(listed.last - listed.first + 1, at => listed.first + at)
-}
-
-fn holdings_of(ranges: [Range]) -> List<Holding> {
-  ranges.map(held => holding(held.first, held.last))
-}
-
-test "the entries that are refused are those found by trying each number" (
-  wishes: Wishes,
-  ends: List<(Offset, Offset)>,
-) {
-  held = ranges_from(first_555, ends)
-  var expected = ""
-  for at, wish in wishes {
-    missing = numbers_in(wish.range()).filter(number => not is_in_any(held, number))
-    lowest = missing.first() else continue
-    expected.add("line {at + 1}, column 1: the customer doesn't hold +{lowest}")
-    expected.add(if missing.size == 1 { "\n" } else { " and {missing.size - 1} more\n" })
-  }
-
-  request = wishes.map(wish => wish.text()).join("\n")
-  expect (explanation(request, with_holdings(holdings_of(held))) else "") == expected
-}
-
-test "what's left behind is what's found by trying each number" (
-  wishes: Wishes,
-  others: List<(Offset, Offset)>,
-) {
-  // Each wish is held too, so that the request is accepted.
-  wished = wishes.map(wish => wish.range())
-  held = ranges_from(first_555, others) + wished
-  request = wishes.map(wish => wish.text()).join("\n")
-  remainder = remainder_of(holdings_of(held), request)
-
-  left = numbers_in(between(0, 999, first_555))
-    .filter(number => is_in_any(held, number) and not is_in_any(wished, number))
-  expect remainder.ranges == NumberSet.of(left.map(number => range(number, number))).ranges
-  expect remainder.blocks == blocks.plain_cover(Set.of(left), 999_20_555_0, 3)
-  expect remainder.transferred_counts
-    == held.map(listed => numbers_in(listed).count(number => is_in_any(wished, number)))
-}
-
-test "the text ends with the ranges and the blocks that are left behind" {
-  expect read("020 555 0100-49", with_holdings([the_hundred])).text == """
-    50 geographic numbers:
-      +999 20 555 0100 to +999 20 555 0149
-    5 prefix blocks:
-      +999 20 555 010x
-      +999 20 555 011x
-      +999 20 555 012x
-      +999 20 555 013x
-      +999 20 555 014x
-    Left behind, 50 numbers:
-      +999 20 555 0150 to +999 20 555 0199
-    Left behind, 5 prefix blocks:
-      +999 20 555 015x
-      +999 20 555 016x
-      +999 20 555 017x
-      +999 20 555 018x
-      +999 20 555 019x
-
-    """
-}
-
-// What holdings add to the text that the request has without them.
-fn added_text(given: [Holding], request: Str) -> Text? {
-  read(request, with_holdings(given)).text.strip_prefix(read(request).text)
-}
-
-test "what's left behind follows the extensions" {
-  expect added_text([the_hundred], "555 0150 x7") is some(added) and added.starts_with("""
-    Left behind, 99 numbers:
-      +999 20 555 0100 to +999 20 555 0149
-      +999 20 555 0151 to +999 20 555 0199
-    Left behind, 18 prefix blocks:
-    """)
-}
-
-test "one line says that nothing is left behind" {
-  expect added_text(the_hundred_in_parts, "555 0100-99, 555 0120") == "Nothing is left behind.\n"
-}
-
-test "one number that's left behind is written in the singular" {
-  expect added_text([the_hundred], "555 0100-98") == """
-    Left behind, 1 number:
-      +999 20 555 0199
-    Left behind, 1 prefix block:
-      +999 20 555 0199
-
-    """
-}
-
-test "what's left behind isn't divided by service" {
-  expect added_text(two_areas_and_premium_rate, "020 999 9990-94") == """
-    Left behind, 1,015 numbers:
-      +999 20 999 9995 to +999 21 000 0009
-      +999 900 123 000 to +999 900 123 999
-    Left behind, 7 prefix blocks:
-      +999 20 999 9995
-      +999 20 999 9996
-      +999 20 999 9997
-      +999 20 999 9998
-      +999 20 999 9999
-      +999 21 000 000x
-      +999 900 123 xxx
-
-    """
-
-  geographic_and_nomadic = holding(999_23_999_9989, 999_24_000_0009)
-  expect added_text([geographic_and_nomadic], "023 999 9989") == """
-    Left behind, 20 numbers:
-      +999 23 999 9990 to +999 24 000 0009
-    Left behind, 2 prefix blocks:
-      +999 23 999 999x
-      +999 24 000 000x
-
-    """
-}
-
-fn only_555(offset: Int) -> Range { range(first_555 + offset, first_555 + offset) }
-
-fn ranges_of(transfer: Transfer) -> List<Range> { transfer.entries.map(entry => entry.range) }
-
-test "each number of a slash list is an entry, with the place of the whole list" {
-  transfer = read("020 555 0100/05/12")
-  expect ranges_of(transfer) == [only_555(100), only_555(105), only_555(112)]
-  expect transfer.entries.all(
-    entry => entry.place == Place { line: 1, column: 1, offset: 0, size: 18 }
-  )
-  expect transfer.text == """
-    3 geographic numbers:
-      +999 20 555 0100
-      +999 20 555 0105
-      +999 20 555 0112
-    3 prefix blocks:
-      +999 20 555 0100
-      +999 20 555 0105
-      +999 20 555 0112
-
-    """
-}
-
-test "an ending follows the one before it, with or without blanks around its slash" {
-  request = each("555 0100 / 205/7", "555 0100/205/7", "555 0100\u{a0}/\u{a0}205\t/\t7")
-  expect ranges_of(read(request)) == [only_555(100), only_555(205), only_555(207)]
-}
-
-test "an ending after a range follows the range's end" {
-  transfer = read("020 555 0100-08/9/250")
-  expect transfer.text.starts_with("11 geographic numbers:\n")
-  expect transfer.blocks == [block(999_20_555_010, 1), block(999_20_555_0250, 0)]
-  expect read("555 0195-205/7").entries[1].range == only_555(207)
-  expect read("020 999 9999 to 021 000 0000/5").entries[1].range.first == 999_21_000_0005
-  expect explanation("555 0100-49/20")
-    == "line 1, column 1: the number after a slash is below the one before it\n"
-}
-
-test "an ending's number may be listed more than once" {
-  transfer = read("555 0100/01\n555 0101")
-  expect transfer.ranges == [range(999_20_555_0100, 999_20_555_0101)]
-  expect transfer.text.ends_with("Listed more than once:\n  +999 20 555 0101 (lines 1 and 2)\n")
-}
-
-test "an ending that names the number before its slash is an overlap" {
-  expect read(each("555 0109/9", "555 0100-09/09")).overlaps
-    == [Overlap { earlier: 0, later: 1, range: only_555(109) }]
-}
-
-test "a bad list is one bad entry, at its start" {
-  expect explanation("020 555 0198/99/00\n555 0100, 0900 123 456/57") == """
-    line 1, column 1: the number after a slash is below the one before it
-    line 2, column 11: this transfer can't include premium-rate numbers
-
-    """
-}
-
-test "the numbers between a list's parts are left behind" {
-  remainder = remainder_of([the_hundred], "555 0100/99")
-  expect remainder.transferred_counts == [2]
-  expect remainder.ranges == [range(999_20_555_0101, 999_20_555_0198)]
-  expect remainder_of([in_555(100, 100), in_555(199, 199)], "555 0100/99").ranges.is_empty()
-}
-
-test "only a list's first part that isn't held is pointed out" {
-  expect explanation("555 0198/99/200/201", with_holdings([the_hundred]))
-    == "line 1, column 1: the customer doesn't hold +999205550200\n"
-  expect explanation("555 0198-201/5", with_holdings([the_hundred]))
-    == "line 1, column 1: the customer doesn't hold +999205550200 and 1 more\n"
-}
-
-test "anything but an ending after a slash is unreadable" {
-  rest = each("/", "//01", "/01-05", "/0 1", "/0205550101", "/01/", "/+1", "/01 x2", "/01 to 05")
-  expect read("555 0100" + rest) fails Refusal.bad_entries([
-    Problem { place: Place { line: 1, column: 1, .. }, reason: :unreadable },
-  ])
-}
-
-test "an ending of over four digits is unreadable, even if it names the number that was meant" {
-  request = each(
-    "071 234 5678/5550100",
-    "555 0100/555014",
-    "555 0100/50105",
-    "555 0100/5550105",
-    "555 0100/05/00000",
-  )
-  expect read(request) fails Refusal.bad_entries([
-    Problem { place: Place { line: 1, column: 1, .. }, reason: :unreadable },
-  ])
-}
-
-test "an ending may have four digits, and a shorthand end more" {
-  expect read("555 0100/0105/1200").ranges == [only_555(100), only_555(105), only_555(1200)]
-  expect read("555 0100-50105").ranges == [range(999_20_555_0100, 999_20_555_0105)]
-}
-
-test "a list doesn't go on past a separator" {
-  expect read(each("555 0100\n/05", "555 0100,/05")) fails Refusal.bad_entries([
-    Problem { place: Place { offset: 9, .. }, reason: :unreadable },
-  ])
-}
-
-test "what follows an extension and a slash never becomes part of a number" {
-  word = each(" x", " ext. ", " Extension ", "#")
-  expect read("555 0100{word}12" + each("/13", " / 13/14", "/0105")) fails Refusal.bad_entries([
-    Problem { reason: :unreadable, .. },
-  ])
-}
-
-fn reason_against(given: [Holding], text: Str) -> Reason? {
-  _ = read(text, with_holdings(given)) catch :bad_entries([problem]) { return problem.reason }
-  none
-}
-
-test "a list has the reason of its first bad part, whatever follows" {
-  (bad, reason) = each(
-    ("", Reason.unreadable),
-    ("022 555 0100", :not_in_plan),
-    ("0900 123 456", :service_not_allowed(:premium_rate)),
-    ("555 0195-05", :ends_below_start),
-    ("555 0100-49 x1", :extension_on_range),
-    ("555 0150/0 1", :unreadable),
-    ("555 0150/40", :ending_below_previous),
-    ("555 0150/099", :ending_below_previous),
-    ("555 0200", :not_held(NotHeld { lowest: 999_20_555_0200, count: 1 })),
-    ("555 0150/200", :not_held(NotHeld { lowest: 999_20_555_0200, count: 1 })),
-  )
-  expect reason_against([the_hundred], bad + each("/", "/000", "/999", "/1-2", "/x1")) == reason
-}
-
-// Each ending has a drawn size, or as many more digits as it takes to name its number.
-test "a list gives what its numbers would if they were written in full" (
-  wish: Wish,
-  steps: List<(Offset, u8)>,
-  held: List<(Offset, Offset)>,
-) {
-  var list = wish.text(), in_full = wish.text(), previous = 555_0000 + max(wish.a, wish.b)
-  for (step, draw) in steps {
-    number = min(previous + step, 999_9999)
-    var size = 1 + Int(draw) % 7
-    while number / 10.pow(size) != previous / 10.pow(size) { size += 1 }
-    ending = "{number}".last_bytes(size)
-    if size > 4 {
-      expect read("{list}/{ending}") fails Refusal.bad_entries([
-        Problem { reason: :unreadable, .. },
-      ])
-      continue
-    }
-
-    list.add("/{ending}")
-    in_full.add(", 020 {number}")
-    previous = number
-  }
-
-  (listed, expected) = (read(list), read(in_full))
-  expect ranges_of(listed) == ranges_of(expected)
-  expect listed.text == expected.text
-
-  // Written in full, each number that isn't held has a line of its own.
-  given = holdings_of(ranges_from(first_555, held) + [wish.range()])
-  if explanation(in_full, with_holdings(given)) is some(lines) {
-    expect reason_against(given, list)?.explain() == lines.lines()[0].cut_text(": ").1
-  } else {
-    expect read(list, with_holdings(given)).text == read(in_full, with_holdings(given)).text
-  }
 }
 
 test "a range that's cut short can grow" {

@@ -95,7 +95,7 @@ test "what follows an extension and a slash never becomes part of a number" {
   ])
 }
 
-test "a bad list is one bad entry, at its start" {
+test "a bad list is one problem, at its start" {
   expect explanation("020 555 0198/99/00\n555 0100, 0900 123 456/57") == """
     line 1, column 1: the number after a slash is below the one before it
     line 2, column 11: this transfer can't include premium-rate numbers

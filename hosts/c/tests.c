@@ -2,6 +2,7 @@
 // requests.
 #include <inttypes.h>
 #include <pthread.h>
+#include <stdarg.h>
 #include <stdio.h>
 #include <stdlib.h>
 #include <string.h>
@@ -38,10 +39,13 @@ static phonelist_Plan new_plan(const phonelist_Series *series, size_t count) {
   return made.ok;
 }
 
-static phonelist_Transfer accepted(const phonelist_Plan *against, const char *request) {
-  phonelist_TransferOrRefusal answer = phonelist_read_request(against, &terms, bytes(request));
+static phonelist_Transfer transfer_of(phonelist_TransferOrRefusal answer) {
   CHECK(answer.kind == phonelist_TransferOrRefusal_ok);
   return answer.ok;
+}
+
+static phonelist_Transfer accepted(const phonelist_Plan *against, const char *request) {
+  return transfer_of(phonelist_read_request(against, &terms, bytes(request)));
 }
 
 static void test_nothing_points_into_the_arguments(void) {
@@ -64,7 +68,7 @@ static void test_nothing_points_into_the_arguments(void) {
   phonelist_drop_Plan(&own);
 }
 
-static void test_a_refusal_points_at_its_entry(void) {
+static void test_a_refusal_points_at_its_item(void) {
   const char *request = "555 0100\n  555 0195-05 ";
   phonelist_TransferOrRefusal answer = phonelist_read_request(&plan, &terms, bytes(request));
   CHECK(answer.kind == phonelist_TransferOrRefusal_failed);
@@ -97,35 +101,6 @@ static void test_the_reasons_keep_their_values(void) {
   CHECK(phonelist_Refusal_bad_holding == 3);
 }
 
-static void test_running_out_of_memory_spares_the_plan(void) {
-  phonelist_Heap heap = {.limit = 64};
-  phonelist_TransferOrRefusal answer;
-  phonelist_Bytes request = bytes("555 0001-9998");
-  CHECK(phonelist_try_read_request(&heap, &plan, &terms, request, &answer) == phonelist_OUT_OF_MEMORY);
-  phonelist_free_heap(&heap);
-
-  phonelist_Transfer transfer = accepted(&plan, "555 0100");
-  phonelist_drop_Transfer(&transfer);
-}
-
-static void test_a_bad_argument_spares_the_plan(void) {
-  phonelist_Service unknown = UINT8_MAX;
-  const phonelist_Terms bad_terms[] = {
-      {.area_code = TEXT("\xff"), .services = terms.services},
-      {.area_code = terms.area_code, .services = {.data = &unknown, .size = 1}},
-  };
-  for (size_t i = 0; i < COUNT(bad_terms); i++) {
-    phonelist_Heap heap = {0};
-    phonelist_TransferOrRefusal answer;
-    phonelist_Bytes request = bytes("555 0100");
-    CHECK(phonelist_try_read_request(&heap, &plan, &bad_terms[i], request, &answer) == phonelist_PANICKED);
-    phonelist_free_heap(&heap);
-  }
-
-  phonelist_Transfer transfer = accepted(&plan, "555 0100");
-  phonelist_drop_Transfer(&transfer);
-}
-
 typedef struct {
   phonelist_TryStatus status;
   // The lowest range that was transferred, or zeros if the call was stopped.
@@ -146,18 +121,29 @@ static Served serve(const phonelist_Terms *given, const char *request, size_t li
   return served;
 }
 
-enum { AMPLE_LIMIT = 1 << 20 };
+enum { NO_LIMIT = 0, AMPLE_LIMIT = 1 << 20 };
 
+// The plan still works, both on a fresh heap and in a plain call.
 static bool accepts_the_next_request(void) {
   Served served = serve(&terms, "555 0100", AMPLE_LIMIT);
+  phonelist_Transfer transfer = accepted(&plan, "555 0100");
+  phonelist_drop_Transfer(&transfer);
   return served.range.first == 999205550100 && served.range.last == 999205550100;
 }
 
 static void test_a_daemon_carries_on_after_a_stopped_call(void) {
-  const phonelist_Terms not_utf8 = {.area_code = TEXT("\xff"), .services = terms.services};
+  phonelist_Service unknown = UINT8_MAX;
+  const phonelist_Terms bad_terms[] = {
+      {.area_code = TEXT("\xff"), .services = terms.services},
+      {.area_code = terms.area_code, .services = {.data = &unknown, .size = 1}},
+  };
   CHECK(accepts_the_next_request());
-  CHECK(serve(&not_utf8, "555 0100", AMPLE_LIMIT).status == phonelist_PANICKED);
-  CHECK(accepts_the_next_request());
+  for (size_t i = 0; i < COUNT(bad_terms); i++) {
+    CHECK(serve(&bad_terms[i], "555 0100", NO_LIMIT).status == phonelist_PANICKED);
+    CHECK(serve(&bad_terms[i], "555 0100", AMPLE_LIMIT).status == phonelist_PANICKED);
+    CHECK(accepts_the_next_request());
+  }
+
   CHECK(serve(&terms, "555 0001-9998", 64).status == phonelist_OUT_OF_MEMORY);
   CHECK(accepts_the_next_request());
 }
@@ -212,111 +198,130 @@ static void test_threads_share_a_plan(void) {
   for (size_t i = 0; i < COUNT(threads); i++) CHECK(pthread_join(threads[i], NULL) == 0);
 }
 
-enum { MILLION = 1000000, LINE_SIZE = 32 };
-
-static void test_a_million_shuffled_ranges_become_one_block(void) {
-  char *request = malloc((size_t)MILLION * LINE_SIZE), *end = request;
-  CHECK(request);
-  for (int64_t i = 0; i < MILLION; i++) end += sprintf(end, "020 %06" PRId64 "0-9\n", i * 7919 % MILLION);
-
-  phonelist_Transfer transfer = accepted(&plan, request);
-  CHECK(transfer.entries.size == MILLION && transfer.overlaps.size == 0 && transfer.blocks.size == 1);
-  CHECK(transfer.blocks.data[0].prefix == 99920 && transfer.blocks.data[0].free_digits == 7);
-  phonelist_drop_Transfer(&transfer);
-  free(request);
-}
-
-// One list can reach only 10,000 numbers, so this one names each of them a hundred times.
-static void test_a_million_endings_in_one_list(void) {
-  char *request = malloc((size_t)MILLION * LINE_SIZE), *end = request;
-  CHECK(request);
-  end += sprintf(end, "020 000 0000");
-  for (int i = 0; i < MILLION; i++) end += sprintf(end, "/%d", i / 100);
-
-  clock_t start = clock();
-  phonelist_Transfer transfer = accepted(&plan, request);
-  CHECK(clock() - start < 5 * CLOCKS_PER_SEC);
-  CHECK(transfer.entries.size == MILLION + 1 && transfer.blocks.size == 1);
-  for (int64_t i = 0; i < MILLION; i++) {
-    phonelist_Entry entry = transfer.entries.data[i + 1];
-    CHECK(entry.range.first == 999200000000 + i / 100 && entry.range.last == entry.range.first);
-    CHECK(entry.place.offset == 0 && entry.place.size == end - request);
-  }
-  phonelist_drop_Transfer(&transfer);
-  free(request);
-}
-
-static void test_a_million_separate_numbers_in_long_lists(void) {
-  char *request = malloc((size_t)MILLION * LINE_SIZE), *end = request;
-  CHECK(request);
-  for (int first = 0; first < 2 * MILLION; first += 10000) {
-    end += sprintf(end, "\n020 %07d", first);
-    for (int ending = 2; ending < 10000; ending += 2) end += sprintf(end, "/%d", ending);
-  }
-
-  clock_t start = clock();
-  phonelist_Transfer transfer = accepted(&plan, request);
-  CHECK(clock() - start < 5 * CLOCKS_PER_SEC);
-  CHECK(transfer.entries.size == MILLION && transfer.blocks.size == MILLION);
-  for (int64_t i = 0; i < MILLION; i++) {
-    phonelist_Range range = transfer.entries.data[i].range;
-    CHECK(range.first == 999200000000 + 2 * i && range.last == range.first);
-  }
-  phonelist_drop_Transfer(&transfer);
-  free(request);
-}
-
-// Every entry overlaps all the others, and crosses all of the plan's series.
-static void test_a_million_wide_ranges_in_a_large_plan(void) {
-  enum { SERIES_COUNT = 100000 };
-  static char patterns[SERIES_COUNT][LINE_SIZE];
-  static phonelist_Series series[SERIES_COUNT];
-  for (int i = 0; i < SERIES_COUNT; i++) {
-    size_t size = sprintf(patterns[i], "20 %05dxx", i);
-    series[i] = (phonelist_Series){{.data = patterns[i], .size = size}, phonelist_Service_geographic};
-  }
-  phonelist_Plan large = new_plan(series, SERIES_COUNT);
-
-  char *request = malloc((size_t)MILLION * LINE_SIZE), *end = request;
-  CHECK(request);
-  for (int i = 0; i < MILLION; i++) end += sprintf(end, "020 0000001-9999998\n");
-
-  phonelist_Transfer transfer = accepted(&large, request);
-  CHECK(transfer.ranges.size == 1 && transfer.overlaps.size == MILLION - 1);
-  CHECK(transfer.blocks.size == 2 * 6 * 9 + 8);  // Nine of each size at each end, and eight millions.
-  phonelist_drop_Transfer(&transfer);
-  phonelist_drop_Plan(&large);
-  free(request);
-}
-
-enum { MANY = 100000 };
+enum { MANY = 100000, MILLION = 1000000, LINE_SIZE = 32 };
 
 static const int64_t area_20 = 999200000000;
 
-// Reads a request against MANY holdings. Trying each pair would take far longer than this allows.
-static phonelist_TransferOrRefusal read_in_time(const phonelist_Plan *against, phonelist_Holding *holdings,
-                                                const char *request) {
-  phonelist_Terms with_holdings = terms;
-  with_holdings.holdings.is_some = true;
-  with_holdings.holdings.value = (phonelist_HoldingList){.data = holdings, .size = MANY};
+// Takes 0 to `count` - 1 to the same numbers, far out of order. 7919 is a prime other than 2 and 5,
+// so it shares no factor with a count that's a power of ten, and no number comes twice.
+static int64_t shuffled(int64_t i, int64_t count) { return i * 7919 % count; }
 
+// A request of up to a million lines. The caller frees its text.
+typedef struct {
+  char *text;
+  int64_t size;
+} Request;
+
+static Request new_request(void) {
+  Request request = {.text = calloc(MILLION, LINE_SIZE)};
+  CHECK(request.text);
+  return request;
+}
+
+__attribute__((format(printf, 2, 3))) static void add(Request *request, const char *format, ...) {
+  va_list values;
+  va_start(values, format);
+  request->size += vsprintf(request->text + request->size, format, values);
+  va_end(values);
+}
+
+// Cuts area 20 into MANY series, which take the first `service_count` portable services in turn.
+static phonelist_Plan new_large_plan(int service_count) {
+  static char patterns[MANY][LINE_SIZE];
+  static phonelist_Series series[MANY];
+  for (int i = 0; i < MANY; i++) {
+    size_t size = sprintf(patterns[i], "20 %05dxx", i);
+    series[i] = (phonelist_Series){{.data = patterns[i], .size = size}, portable_services[i % service_count]};
+  }
+
+  return new_plan(series, MANY);
+}
+
+// Work that grew with the square of the input would take far longer than this allows.
+static phonelist_TransferOrRefusal read_in_time(const phonelist_Plan *against, phonelist_Terms given,
+                                                Request request) {
   clock_t start = clock();
-  phonelist_TransferOrRefusal answer = phonelist_read_request(against, &with_holdings, bytes(request));
+  phonelist_TransferOrRefusal answer = phonelist_read_request(against, &given, bytes(request.text));
   CHECK(clock() - start < 5 * CLOCKS_PER_SEC);
   return answer;
 }
 
-static void test_each_entry_spans_all_the_holdings(void) {
-  static phonelist_Holding holdings[MANY];
-  static char request[MANY * LINE_SIZE];
-  char *end = request;
-  for (int64_t i = 0; i < MANY; i++) {
-    int64_t first = area_20 + i * 7919 % MANY * 100;
-    holdings[i] = (phonelist_Holding){.first = first, .last = first + 98};
-    end += sprintf(end, "020 0000000-9999999\n");
+static void test_a_million_shuffled_ranges_become_one_block(void) {
+  Request request = new_request();
+  for (int i = 0; i < MILLION; i++) add(&request, "020 %06" PRId64 "0-9\n", shuffled(i, MILLION));
+
+  phonelist_Transfer transfer = accepted(&plan, request.text);
+  CHECK(transfer.entries.size == MILLION && transfer.overlaps.size == 0 && transfer.blocks.size == 1);
+  CHECK(transfer.blocks.data[0].prefix == 99920 && transfer.blocks.data[0].free_digits == 7);
+  phonelist_drop_Transfer(&transfer);
+  free(request.text);
+}
+
+// One list can reach only 10,000 numbers, so this one names each of them a hundred times.
+static void test_a_million_endings_in_one_list(void) {
+  Request request = new_request();
+  add(&request, "020 000 0000");
+  for (int i = 0; i < MILLION; i++) add(&request, "/%d", i / 100);
+
+  phonelist_Transfer transfer = transfer_of(read_in_time(&plan, terms, request));
+  CHECK(transfer.entries.size == MILLION + 1 && transfer.blocks.size == 1);
+  for (int64_t i = 0; i < MILLION; i++) {
+    phonelist_Entry entry = transfer.entries.data[i + 1];
+    CHECK(entry.range.first == area_20 + i / 100 && entry.range.last == entry.range.first);
+    CHECK(entry.place.offset == 0 && entry.place.size == request.size);
+  }
+  phonelist_drop_Transfer(&transfer);
+  free(request.text);
+}
+
+static void test_a_million_separate_numbers_in_long_lists(void) {
+  Request request = new_request();
+  for (int first = 0; first < 2 * MILLION; first += 10000) {
+    add(&request, "\n020 %07d", first);
+    for (int ending = 2; ending < 10000; ending += 2) add(&request, "/%d", ending);
   }
 
-  phonelist_TransferOrRefusal answer = read_in_time(&plan, holdings, request);
+  phonelist_Transfer transfer = transfer_of(read_in_time(&plan, terms, request));
+  CHECK(transfer.entries.size == MILLION && transfer.blocks.size == MILLION);
+  for (int64_t i = 0; i < MILLION; i++) {
+    phonelist_Range range = transfer.entries.data[i].range;
+    CHECK(range.first == area_20 + 2 * i && range.last == range.first);
+  }
+  phonelist_drop_Transfer(&transfer);
+  free(request.text);
+}
+
+// Every entry overlaps all the others, and crosses all of the plan's series.
+static void test_a_million_wide_ranges_in_a_large_plan(void) {
+  phonelist_Plan large = new_large_plan(1);
+  Request request = new_request();
+  for (int i = 0; i < MILLION; i++) add(&request, "020 0000001-9999998\n");
+
+  phonelist_Transfer transfer = accepted(&large, request.text);
+  CHECK(transfer.ranges.size == 1 && transfer.overlaps.size == MILLION - 1);
+  CHECK(transfer.blocks.size == 2 * 6 * 9 + 8);  // Nine of each size at each end, and eight millions.
+  phonelist_drop_Transfer(&transfer);
+  phonelist_drop_Plan(&large);
+  free(request.text);
+}
+
+static phonelist_Terms with_holdings(phonelist_Holding holdings[MANY]) {
+  phonelist_Terms given = terms;
+  given.holdings.is_some = true;
+  given.holdings.value = (phonelist_HoldingList){.data = holdings, .size = MANY};
+  return given;
+}
+
+static void test_each_entry_spans_all_the_holdings(void) {
+  static phonelist_Holding holdings[MANY];
+  Request request = new_request();
+  for (int i = 0; i < MANY; i++) {
+    int64_t first = area_20 + shuffled(i, MANY) * 100;
+    holdings[i] = (phonelist_Holding){.first = first, .last = first + 98};
+    add(&request, "020 0000000-9999999\n");
+  }
+
+  phonelist_TransferOrRefusal answer = read_in_time(&plan, with_holdings(holdings), request);
   CHECK(answer.kind == phonelist_TransferOrRefusal_failed);
   CHECK(answer.failed.kind == phonelist_Refusal_bad_entries && answer.failed.bad_entries.size == MANY);
   for (size_t i = 0; i < MANY; i++) {
@@ -325,41 +330,37 @@ static void test_each_entry_spans_all_the_holdings(void) {
     CHECK(reason.not_held.lowest == area_20 + 99 && reason.not_held.count == MANY);
   }
   phonelist_drop_Refusal(&answer.failed);
+  free(request.text);
 }
 
 // Each holding also crosses all of the plan's series, whose services alternate.
 static void test_each_holding_spans_all_the_entries(void) {
-  static char patterns[MANY][LINE_SIZE], request[MANY * LINE_SIZE];
-  static phonelist_Series series[MANY];
   static phonelist_Holding holdings[MANY];
-  char *end = request;
+  phonelist_Plan large = new_large_plan(2);
+  Request request = new_request();
   for (int i = 0; i < MANY; i++) {
-    size_t size = sprintf(patterns[i], "20 %05dxx", i);
-    series[i] = (phonelist_Series){{.data = patterns[i], .size = size}, portable_services[i % 2]};
     holdings[i] = (phonelist_Holding){.first = area_20, .last = area_20 + 9999999};
-    end += sprintf(end, "020 %05d00-89\n", i * 7919 % MANY);
+    add(&request, "020 %05" PRId64 "00-89\n", shuffled(i, MANY));
   }
-  phonelist_Plan large = new_plan(series, MANY);
 
-  phonelist_TransferOrRefusal answer = read_in_time(&large, holdings, request);
-  CHECK(answer.kind == phonelist_TransferOrRefusal_ok && answer.ok.remainder.is_some);
-  phonelist_Remainder left = answer.ok.remainder.value;
+  phonelist_Transfer transfer = transfer_of(read_in_time(&large, with_holdings(holdings), request));
+  CHECK(transfer.remainder.is_some);
+  phonelist_Remainder left = transfer.remainder.value;
   CHECK(left.ranges.size == MANY && left.blocks.size == MANY && left.transferred_counts.size == MANY);
   for (int i = 0; i < MANY; i++) {
     CHECK(left.blocks.data[i].prefix == area_20 / 10 + i * 10 + 9 && left.blocks.data[i].free_digits == 1);
     CHECK(left.transferred_counts.data[i] == 90 * MANY);
   }
-  phonelist_drop_Transfer(&answer.ok);
+  phonelist_drop_Transfer(&transfer);
   phonelist_drop_Plan(&large);
+  free(request.text);
 }
 
 int main(void) {
   plan = new_plan(sample_series, COUNT(sample_series));
   test_nothing_points_into_the_arguments();
-  test_a_refusal_points_at_its_entry();
+  test_a_refusal_points_at_its_item();
   test_the_reasons_keep_their_values();
-  test_running_out_of_memory_spares_the_plan();
-  test_a_bad_argument_spares_the_plan();
   test_a_daemon_carries_on_wherever_memory_runs_out();
   test_a_daemon_carries_on_after_a_stopped_call();
   test_threads_share_a_plan();

@@ -170,7 +170,7 @@ for line in '' '999205550100' '999205550100\n999205550199' '999205550100 9992055
     "line 2 of the holdings isn't two numbers, as in 999205550100 999205550199"
 done
 
-# These end an entry of a request, but not a line of the holdings.
+# These end an item of a request, but not a line of the holdings.
 for byte in '\r' '\f'; do
   expect_against "999205550200 999205550299$byte$hundred" 20 '555 0100' 2 \
     "line 1 of the holdings isn't two numbers, as in 999205550100 999205550199"

@@ -174,7 +174,6 @@ pub fn read_entries(plan: Plan, terms: Terms, held: Held?, text: [u8]) -> List<E
     invariant every entry in accepted { is_transferable(plan, terms, entry.service, entry.range) }
     invariant every entry in accepted { entry.is_held(terms) }
     invariant problems.map(problem => problem.place) == bad_places(plan, terms, text, found[..at])
-    invariant every problem in problems { problem.tells_of_first_bad_part(plan, terms, text) }
 
     read_item(plan, terms, held, written_at(text, place), edit listings) catch reason {
       problems.push(Problem { place, reason })

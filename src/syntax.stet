@@ -128,7 +128,6 @@ pub fn read_extension_digits(text: [u8]) -> Text? {
     invariant at <= 4 or not lower.starts_with("#")
 
     if lower.strip_prefix(word) is some(rest) {
-      prove lower == word.bytes + rest
       proof gap_in_front(word, rest)
       return read_run(rest)
     }

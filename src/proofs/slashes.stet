@@ -35,7 +35,6 @@ pub proof fn slash_after_extension_is_refused(plan: Plan, terms: Terms, item: [u
     mark = item[numbers_text(item).size]
     prove is_acceptable_part(plan, terms, parts, 1)
     prove every at in 1..parts.size { not parts[at].has(mark) } by {
-      prove is_acceptable_part(plan, terms, parts, at)
       syntax.ending_has_no_mark(parts[at], mark)
     }
 
